@@ -1,0 +1,165 @@
+// Where each copy stands during one schedule, and which steps may come next.
+//
+// Only one copy runs at a time. One that can't get on is set aside as waiting, and is tried again
+// when what it may be waiting for has changed. Once nobody else can move, it gets a last chance.
+import ./exercise { Exercise }
+import ./scene { Scene }
+import ./schedule { CopyId, Step }
+
+// After this many turns in a row, the next copy is preferred. Otherwise a retry loop that keeps
+// changing a file would keep the lock's holder paused forever.
+const max_streak = 20
+
+// What a copy did with its turn.
+pub type Report =
+  | checkpoint(Text)
+  | blocked(inode: Int)
+  | silent
+  | exited(code: Int)
+  | signaled(number: Int)
+
+pub type Wait =
+  | lock(inode: Int)            // It's asleep in flock or fcntl.
+  | circling(checkpoint: Text)  // It came back to a checkpoint with nothing changed.
+  | silent                      // It reached no checkpoint in time.
+
+pub type Retry = due | last_chance | spent
+
+pub type Status =
+  | absent  // A shortened schedule does without this copy.
+  | unstarted
+  | paused(checkpoint: Text)
+  | waiting(Wait, Retry)
+  | finished
+  | gave_up
+  | killed
+  | exited(code: Int)
+  | signaled(number: Int)
+
+// The checkpoint at which the copy is waiting for permission.
+pub fn Status.checkpoint(self) -> Str? {
+  match self {
+    :paused(name) | :waiting(:circling(name), _) => name
+    else => none
+  }
+}
+
+type Statuses = List<Status> where it.size <= 26
+data Visit { who: CopyId, checkpoint: Text, scene: Scene }
+
+pub type Board {
+  pub readonly statuses: Statuses,
+  pub readonly scene: Scene,
+  pub readonly max_kills: Size,
+  give_up_code: u8?,
+  // Where each copy has been since another last changed anything.
+  visits: List<Visit> = [],
+  latest: CopyId = 0,
+  streak: Size = 0,
+}
+
+// Only the copies in `cast` take part.
+pub fn Board.new(exercise: Exercise, cast: [CopyId], take scene: Scene) -> Board {
+  var statuses = List<Status>()
+  for who in 0..exercise.copies {
+    statuses.push(if cast.has(who) { :unstarted } else { :absent })
+  }
+
+  Board { statuses, scene, max_kills: exercise.max_kills, give_up_code: exercise.give_up_code }
+}
+
+fn Status.is_ready(self) -> Bool { self is :unstarted | :paused(_) | :waiting(_, :due) }
+
+pub fn Board.allows(self, step: Step) -> Bool {
+  // A copy is killed only at a checkpoint, and only while the exercise has kills left.
+  claim if result and step.action is :kill {
+    @statuses[step.who] is :paused(_) | :waiting(:circling(_), _)
+      and @statuses.count(status => status is :killed) < @max_kills
+  }
+
+  // A copy that the examiner has paused can always be let go.
+  claim if step.action is :go and @statuses.get(step.who) is some(:paused(_)) { result }
+
+  own = @statuses.get(step.who) else return false
+  is_anyone_ready = @statuses.any(status => status.is_ready())
+  match step.action {
+    :go => if is_anyone_ready { own.is_ready() } else { own is :waiting(_, :last_chance) }
+    :kill => is_anyone_ready
+      and own.checkpoint() is not none
+      and @statuses.count(status => status is :killed) < @max_kills
+  }
+}
+
+// The steps that may come next. The first is the usual one, in which the same copy carries on, or
+// else the next in the ring.
+pub fn Board.choices(self) -> List<Step> {
+  claim every step in result { @allows(step) }
+
+  first = if @streak < max_streak { @latest } else { @latest + 1 }
+  var steps = List<Step>()
+  for action in schedule.Action.all {
+    for offset in 0..@statuses.size {
+      steps.push(Step { who: (first + offset) % @statuses.size, action })
+    }
+  }
+
+  steps.filter(step => @allows(step))
+}
+
+// Records a turn, and the scene that it left.
+pub fn Board.record(edit self, who: CopyId, report: Report, scene: Scene) {
+  if @statuses[who].checkpoint() is some(checkpoint) {
+    @visits.push_unique(Visit { who, checkpoint, scene: @scene })
+  }
+
+  status: Status = match report {
+    :checkpoint(checkpoint) if @visits.has(Visit { who, checkpoint, scene }) =>
+      :waiting(:circling(checkpoint), :last_chance)
+    :checkpoint(checkpoint) => :paused(checkpoint)
+    :blocked(inode) => :waiting(:lock(inode), :last_chance)
+    :silent => :waiting(:silent, :last_chance)
+    :exited(0) => :finished
+    :exited(code) if @may_give_up(who, code) => :gave_up
+    :exited(code) => :exited(code)
+    :signaled(number) => :signaled(number)
+  }
+
+  @end_turn(who, status, scene, has_ended: report is :exited(_) | :signaled(_))
+}
+
+pub fn Board.record_kill(edit self, who: CopyId, scene: Scene) {
+  @end_turn(who, :killed, scene, has_ended: true)
+}
+
+// Has no effect on a copy that isn't waiting.
+pub fn Board.set_retry(edit self, who: CopyId, retry: Retry) {
+  if @statuses[who] is :waiting(wait, _) { @statuses[who] = :waiting(wait, retry) }
+}
+
+// The only copy to have started has nobody to give way to.
+fn Board.may_give_up(self, who: CopyId, code: Int) -> Bool {
+  @give_up_code is some(allowed) and allowed == code and any other in 0..@statuses.size {
+    other != who and @statuses[other] is not :absent | :unstarted
+  }
+}
+
+fn Board.end_turn(edit self, who: CopyId, status: Status, scene: Scene, has_ended: Bool) {
+  // An ending is news even if no file changed, as a lock file may name a process that's now gone.
+  is_news = has_ended or scene != @scene
+  if is_news { @visits.retain(visit => visit.who == who) }
+
+  for other in 0..@statuses.size {
+    :waiting(wait, _) = @statuses[other] else continue
+    is_due = match wait {
+      :lock(inode) => has_ended or scene.locks_on(inode) != @scene.locks_on(inode)
+      :circling(_) | :silent => is_news
+    }
+
+    if is_due { @set_retry(other, :due) }
+  }
+
+  @statuses[who] = status
+  @scene = scene
+  @streak = if who == @latest { @streak + 1 } else { 1 }
+  @latest = who
+}

@@ -1,0 +1,63 @@
+const empty = Scene {}
+const locked_by_a = Scene { locks: [scene.Lock { holder: 0, inode: 7, name: "lock" }] }
+const with_lock_folder = Scene { files: Map.of_pairs([("lock", scene.Contents.folder)]) }
+
+fn two_copies(max_kills: Size = 0) -> Board {
+  Board(Exercise { max_kills, give_up_code: 75 }, [0, 1], empty)
+}
+
+fn Board.offers(self) -> Text { schedule.format(@choices()) }
+
+test "the copy that ran last is preferred, and kills run out" {
+  var board = two_copies(max_kills: 1)
+  expect board.offers() == "A B"
+  board.record(1, :checkpoint("read"), empty)
+  expect board.offers() == "B A kill-B"
+  board.record_kill(1, empty)
+  board.record(0, :checkpoint("read"), empty)
+  expect board.offers() == "A"
+}
+
+expect Board(Exercise { copies: 3 }, [0, 2], empty).offers() == "A C"
+
+test "a blocked copy is set aside until its lock changes hands" {
+  var board = two_copies()
+  board.record(0, :checkpoint("locked"), locked_by_a)
+  board.record(1, :blocked(7), locked_by_a)
+  board.record(0, :checkpoint("written"), Scene { ..locked_by_a, files: with_lock_folder.files })
+  expect board.offers() == "A"
+  board.record(0, :checkpoint("unlocked"), with_lock_folder)
+  expect board.offers() == "A B"
+}
+
+test "a copy that goes in a circle is set aside until another changes a file" {
+  var board = two_copies()
+  board.record(0, :checkpoint("locked"), with_lock_folder)
+  for name in ["try", "busy", "try"] { board.record(1, :checkpoint(name), with_lock_folder) }
+  expect board.statuses[1] == :waiting(:circling("try"), :last_chance)
+  expect board.offers() == "A"
+  board.record(0, :checkpoint("unlocked"), empty)
+  expect board.offers() == "A B"
+}
+
+test "a waiting copy gets a last chance when nobody else can move" {
+  var board = two_copies()
+  board.record(0, :exited(0), with_lock_folder)
+  board.record(1, :silent, with_lock_folder)
+  expect board.offers() == "B"
+  board.set_retry(1, :spent)
+  expect board.offers() == ""
+}
+
+test "no copy is preferred forever" {
+  var board = two_copies()
+  for turn in 0..max_streak { board.record(0, :checkpoint("try {turn}"), empty) }
+  expect board.offers() == "B A"
+}
+
+test "a copy may give up only after another has started" {
+  var board = two_copies()
+  board.record(0, :exited(75), empty)
+  board.record(1, :exited(75), empty)
+  expect board.statuses == [:exited(75), :gave_up]
+}
