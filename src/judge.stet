@@ -1,0 +1,95 @@
+// Decides whether something has gone wrong.
+import ./board { Status }
+import ./exercise { Positive, Promise }
+import ./scene { Contents, Scene }
+
+pub type Failure =
+  | crashed
+  | deadlocked
+  | stuck
+  | not_alone(checkpoints: List<Text>)
+  | miscounted(file: Text, low: i128, high: i128)
+  | left_behind(file: Text)
+  | check_failed(command: Text, output: Text)
+
+// Whether two failures break the same promise, whatever their details.
+pub fn Failure.is_like(self, other: Failure) -> Bool {
+  match self {
+    :miscounted(file, _, _) => other is :miscounted(same, _, _) and same == file
+    :check_failed(command, _) => other is :check_failed(same, _) and same == command
+    :crashed | :deadlocked | :stuck | :not_alone(_) | :left_behind(_) => self == other
+  }
+}
+
+// The failures that can show after any turn.
+pub fn after_turn(promises: [Promise], statuses: [Status]) -> Failure? {
+  if statuses.any(status => status is :exited(_) | :signaled(_)) { return :crashed }
+  for promise in promises {
+    :alone(names) = promise else continue
+    inside = statuses.count(status => status.checkpoint() is some(name) and names.has(name))
+    if inside > 1 { return :not_alone(names) }
+  }
+
+  none
+}
+
+// A deadlock is only what the kernel shows to be one. Any other wait that outlasts its last chance
+// is called stuck, since the copy may just be slow, or be waiting for something outside.
+pub fn standstill(statuses: [Status], scene: Scene) -> Failure? {
+  // Nobody is called deadlocked while the examiner holds any copy at a checkpoint.
+  claim if statuses.any(status => status is :paused(_) | :waiting(:circling(_), _)) {
+    result is not some(:deadlocked)
+  }
+
+  // Nor deadlocked or stuck while any copy has a turn to come.
+  claim if statuses.any(
+    status => status is :unstarted | :paused(_) | :waiting(_, :due | :last_chance)
+  ) {
+    result is none
+  } else {
+    (result is not none) == statuses.any(status => status is :waiting(_, _))
+  }
+
+  var verdict: Failure? = none
+  for status in statuses {
+    match status {
+      :unstarted | :paused(_) | :waiting(_, :due | :last_chance) => return none
+      :waiting(:lock(inode), :spent) if not scene.locks_on(inode).is_empty() => if verdict is none {
+        verdict = :deadlocked
+      }
+      :waiting(_, :spent) => verdict = :stuck
+      :absent | :finished | :gave_up | :killed | :exited(_) | :signaled(_) => {}
+    }
+  }
+
+  verdict
+}
+
+pub data Tally { finished: Size, killed: Size }
+
+pub fn tally(statuses: [Status]) -> Tally {
+  Tally {
+    finished: statuses.count(status => status is :finished),
+    killed: statuses.count(status => status is :killed),
+  }
+}
+
+// Each finished copy has added its whole share, and each killed one any part of it.
+pub fn count(file: Str, found: Int?, start: Int, per_copy: Positive, ended: Tally) -> Failure? {
+  claim (result is none)
+    == (found is some(number)
+      and ended.finished * per_copy <= number - start <= (ended.finished + ended.killed) * per_copy)
+
+  // No finished copy's update is ever lost unnoticed.
+  claim if ended.finished > 0 and found == start { result is not none }
+
+  low = i128(start) + i128(per_copy) * ended.finished
+  high = low + i128(per_copy) * ended.killed
+  if found is some(number) and low <= number <= high { return none }
+  :miscounted(file, low, high)
+}
+
+pub fn number_in(scene: Scene, file: Str) -> Int? {
+  some(:whole(bytes)) = scene.files.get(file) else return none
+  bytes.trim().to_int()
+}
