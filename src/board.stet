@@ -148,11 +148,14 @@ fn Board.end_turn(edit self, who: CopyId, status: Status, scene: Scene, has_ende
   is_news = has_ended or scene != @scene
   if is_news { @visits.retain(visit => visit.who == who) }
 
+  // Two silent retry loops that write to a log mustn't wake each other forever.
+  is_still_silent = @statuses[who] is :waiting(:silent, _) and status is :waiting(:silent, _)
   for other in 0..@statuses.size {
     :waiting(wait, _) = @statuses[other] else continue
     is_due = match wait {
       :lock(inode) => has_ended or scene.locks_on(inode) != @scene.locks_on(inode)
-      :circling(_) | :silent => is_news
+      :circling(_) => is_news
+      :silent => is_news and not is_still_silent
     }
 
     if is_due { @set_retry(other, :due) }

@@ -61,3 +61,11 @@ test "a copy may give up only after another has started" {
   board.record(1, :exited(75), empty)
   expect board.statuses == [:exited(75), :gave_up]
 }
+
+test "a copy that stays silent doesn't wake another silent one" {
+  var board = two_copies()
+  board.record(0, :silent, empty)
+  board.record(1, :silent, empty)
+  board.record(0, :silent, with_lock_folder)
+  expect board.statuses[1] == :waiting(:silent, :last_chance)
+}

@@ -1,6 +1,7 @@
 // The exercise file, in which a teacher says what to run and what is promised.
 import system
 import time
+import ./schedule { CopyId }
 
 // Each copy is named by a letter.
 pub type CopyCount = Int where 1 <= it <= 26
@@ -26,6 +27,8 @@ pub data Exercise {
   files: Map<Text, Text> = Map(),
   promises: List<Promise> = [],
 }
+
+pub fn Exercise.everyone(self) -> List<CopyId> { List.filled_by(@copies, who => CopyId(who)) }
 
 pub table Problem | message: Str {
   unknown_word    | "a line begins with copies, kills, schedules, turns, patience, timeout, give-up, file or promise"

@@ -1,0 +1,115 @@
+// A toy machine, whose copies run a list of operations on a counter and two kinds of lock.
+import tasks
+import ./board { Report }
+import ./exercise { Exercise }
+import ./judge { Tally }
+import ./scene { Lock, Scene }
+import ./schedule { CopyId }
+import ./trial { Plan, Run, Stage }
+
+pub type LockId = Int where 0 <= it <= 1
+
+pub type Op =
+  | checkpoint(Text)
+  | read
+  | write
+  // Every other copy has the two locks the other way around.
+  | flock_crossed(LockId)
+  | flock(LockId)
+  | unlock_all
+  | mkdir(announces_retries: Bool)
+  | rmdir
+
+data Process { at: Size = 0, value: Int = 0 }
+
+pub type Toy {
+  program: List<Op>,
+  processes: List<Process> = List.filled(26, Process {}),
+  counter: Int = 0,
+  holders: [CopyId?; 2] = [none, none],
+  has_lock_folder: Bool = false,
+}
+
+pub fn Toy.new(program: [Op]) -> Toy { Toy { program } }
+
+fn Toy.release(edit self, who: CopyId) {
+  for edit holder in @holders {
+    if holder == who { holder = none }
+  }
+}
+
+fn Toy.wanted(self, who: CopyId) -> LockId? {
+  match try @program.get(@processes[who].at) {
+    :flock(lock) => lock
+    :flock_crossed(lock) => (lock + who) % 2
+    else => none
+  }
+}
+
+pub Toy is Stage {
+  fn advance(edit self, who: CopyId, _limit: Duration, _contested: [Int]) -> Report {
+    _ = tasks.sleep(1s)
+    while @processes[who].at < @program.size {
+      match @program[@processes[who].at] {
+        :checkpoint(name) => {
+          @processes[who].at += 1
+          return :checkpoint(name)
+        }
+        :read => @processes[who].value = @counter
+        :write => @counter = @processes[who].value + 1
+        :flock(_) | :flock_crossed(_) => {
+          lock = @wanted(who) else panic("it's at a flock")
+          if @holders[lock] is some(holder) and holder != who { return :blocked(lock) }
+          @holders[lock] = who
+        }
+        :unlock_all => @release(who)
+        :mkdir(announces) if @has_lock_folder => return if announces {
+          :checkpoint("busy")
+        } else {
+          :silent
+        }
+        :mkdir(_) => @has_lock_folder = true
+        :rmdir => @has_lock_folder = false
+      }
+
+      @processes[who].at += 1
+    }
+
+    @release(who)
+    :exited(0)
+  }
+
+  fn freeze(edit self, _who: CopyId) {}
+
+  fn peek(edit self, who: CopyId) -> Report {
+    if @wanted(who) is some(lock) { :blocked(lock) } else { :silent }
+  }
+
+  fn kill(edit self, who: CopyId) { @release(who) }
+
+  fn look(self) -> Scene {
+    var seen = Scene {}
+    seen.files["counter"] = :whole("{@counter}\n".into_bytes())
+    if @has_lock_folder { seen.files["lock"] = :folder }
+    for inode, held in @holders {
+      if held is some(holder) { seen.locks.push(Lock { holder, inode, name: "lock{inode}" }) }
+    }
+
+    seen
+  }
+
+  fn output(self, _who: CopyId) -> Text { "" }
+
+  fn check(self, command: Str, _ended: Tally) -> Text? {
+    if command == "false" { "no" } else { none }
+  }
+}
+
+pub const counting = Exercise { promises: [:count("counter", 0, 1)] }
+pub const increment: List<Op> = [:read, :checkpoint("read"), :write]
+
+pub fn play(program: [Op], exercise: Exercise, steps: Str) -> Run {
+  var machine = Toy(program)
+  plan = Plan { cast: exercise.everyone(), steps: schedule.parse(steps, exercise.copies) }
+  trial.play(edit machine, exercise, plan)
+}

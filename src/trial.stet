@@ -1,0 +1,149 @@
+// Plays one schedule to its end, and says how it came out.
+import ./board { Board, Report, Status }
+import ./exercise { Exercise, Promise }
+import ./judge { Failure, Tally }
+import ./scene { Scene }
+import ./schedule { CopyId, Step }
+
+// The examiner itself can't go on. This says nothing of the student's locking.
+pub data Trouble { message: Text }
+
+// The copies of one run, and the folder that they share.
+pub trait Stage {
+  // Lets a copy run until it reaches a checkpoint or ends, or for `limit`. It returns early if the
+  // copy blocks on one of the `contested` inodes.
+  advance(edit self, who: CopyId, limit: Duration, contested: [Int]) -> Report fails Trouble
+
+  // Stops a copy between checkpoints, until its next `advance`.
+  freeze(edit self, who: CopyId) fails Trouble
+
+  // What a copy that was left running has done so far. Its next `advance` still reports that.
+  peek(edit self, who: CopyId) -> Report fails Trouble
+  kill(edit self, who: CopyId) fails Trouble
+  look(self) -> Scene fails Trouble
+
+  // The end of what a copy has printed.
+  output(self, who: CopyId) -> Text
+
+  // Runs the exercise's own check, and returns its output if it failed.
+  check(self, command: Str, ended: Tally) -> Text? fails Trouble
+}
+
+// A run takes those of `steps` that are possible, and after them the usual choice at each turn.
+pub data Plan { cast: List<CopyId>, steps: List<Step> }
+
+// `status` and `scene` are as the step left them.
+pub data Turn { step: Step, alternatives: List<Step>, status: Status, scene: Scene }
+
+pub type Outcome = kept | broken(Failure) | out_of_turns
+
+pub data Run {
+  cast: List<CopyId>,
+  opening: Scene,
+  turns: List<Turn>,
+  outcome: Outcome,
+  last_output: Text = "",  // From the copy that had the last turn.
+}
+
+pub fn Run.steps(self) -> List<Step> { @turns.map(turn => turn.step) }
+
+// The plan that repeats this run.
+pub fn Run.plan(self) -> Plan { Plan { cast: @cast, steps: @steps() } }
+
+pub fn play(edit stage: any Stage, exercise: Exercise, plan: Plan) -> Run {
+  opening = stage.look()
+  var state = Board(exercise, plan.cast, opening), turns = List<Turn>(), position = 0
+  var outcome: Outcome = :out_of_turns
+  loop {
+    if judge.after_turn(exercise.promises, state.statuses) is some(failure) {
+      outcome = :broken(failure)
+      break
+    }
+
+    if state.choices().is_empty() { notice_late_movers(edit stage, edit state) }
+    choices = state.choices()
+    if choices.is_empty() {
+      outcome = final_outcome(stage, exercise.promises, state)
+      break
+    }
+
+    if turns.size == exercise.max_turns { break }
+    while plan.steps.get(position) is some(planned) and not choices.has(planned) { position += 1 }
+    step = plan.steps.get(position) else choices[0]
+    position += 1
+
+    take_turn(edit stage, edit state, exercise, step)
+    alternatives = choices.filter(choice => choice != step)
+    turns.push(Turn { step, alternatives, status: state.statuses[step.who], scene: state.scene })
+  }
+
+  last_output = if turns.last() is some(turn) { stage.output(turn.step.who) } else { "" }
+  Run { cast: plan.cast, opening, turns, outcome, last_output }
+}
+
+fn take_turn(edit stage: any Stage, edit state: Board, exercise: Exercise, step: Step) {
+  require state.allows(step)
+
+  who = step.who
+  if step.action is :kill {
+    stage.kill(who)
+    state.record_kill(who, stage.look())
+  } else if state.statuses[who] is :waiting(_, :last_chance) {
+    give_last_chance(edit stage, edit state, who, exercise.timeout)
+  } else {
+    contested = state.scene.locks.filter(lock => lock.holder != who).map(lock => lock.inode)
+    report = stage.advance(who, exercise.patience, contested)
+
+    // Left running, it would race the copy that frees its lock, and the run wouldn't repeat.
+    if report is :blocked(_) | :silent { stage.freeze(who) }
+    state.record(who, report, stage.look())
+  }
+}
+
+// Gives a waiting copy the time to give up or to break a stale lock. It isn't frozen afterward, so
+// that the kernel sees all the waiters together, and can refuse one with EDEADLK.
+fn give_last_chance(edit stage: any Stage, edit state: Board, who: CopyId, timeout: Duration) {
+  deadline = Clock.monotonic() + timeout
+  loop {
+    report = stage.advance(who, timeout, [])
+    state.record(who, report, stage.look())
+    if state.statuses[who] is not :waiting(:circling(_), _) or Clock.monotonic() >= deadline {
+      break
+    }
+  }
+
+  state.set_retry(who, :spent)
+}
+
+// A copy may have moved during another's last chance, and now be paused with the lock in its hands.
+fn notice_late_movers(edit stage: any Stage, edit state: Board) {
+  for who in 0..state.statuses.size {
+    has_moved = match state.statuses[who] {
+      :waiting(:lock(inode), _) => stage.peek(who) != :blocked(inode)
+      :waiting(:silent, _) => stage.peek(who) is not :silent
+      else => false
+    }
+
+    if has_moved { state.set_retry(who, :due) }
+  }
+}
+
+fn final_outcome(stage: any Stage, promises: [Promise], state: Board) -> Outcome {
+  if judge.standstill(state.statuses, state.scene) is some(failure) { return :broken(failure) }
+
+  ended = judge.tally(state.statuses)
+  for promise in promises {
+    verdict: Failure? = match promise {
+      :count(file, start, per_copy) =>
+        judge.count(file, judge.number_in(state.scene, file), start, per_copy, ended)
+      :gone(file) => if state.scene.files.has(file) { :left_behind(file) } else { none }
+      :check(command) =>
+        stage.check(command, ended).map(output => Failure.check_failed(command, output))
+      :alone(_) => none
+    }
+
+    if verdict is some(failure) { return :broken(failure) }
+  }
+
+  :kept
+}
