@@ -7,7 +7,7 @@ import ./scene { Contents, Lock, Scene }
 import ./schedule { CopyId, letter }
 import ./trial { Run }
 
-// A cell is cut to about this many columns. The listing below the table has a file in full.
+// A cell is cut to about this many columns. The listing below the table shows more.
 const cell_width = 40
 
 pub fn tell(run: Run) -> Text {
@@ -28,6 +28,7 @@ pub fn describe(status: Status, scene: Scene) -> Text {
   match status {
     :absent | :unstarted => "hasn't started"
     :paused(checkpoint) => "reaches {quote(checkpoint)}"
+    :waiting(:lock(inode), :spent) => "still {describe_lock_wait(scene.locks_on(inode))}"
     :waiting(:lock(inode), _) => describe_lock_wait(scene.locks_on(inode))
     :waiting(:circling(checkpoint), :spent) => "never gets past {quote(checkpoint)}"
     :waiting(:circling(checkpoint), _) => "is back at {quote(checkpoint)}"

@@ -1,4 +1,5 @@
 // Plays one schedule to its end, and says how it came out.
+import io
 import ./board { Board, Report, Status }
 import ./exercise { Exercise, Promise }
 import ./judge { Failure, Tally }
@@ -12,21 +13,22 @@ pub data Trouble { message: Text }
 pub trait Stage {
   // Lets a copy run until it reaches a checkpoint or ends, or for `limit`. It returns early if the
   // copy blocks on one of the `contested` inodes.
-  advance(edit self, who: CopyId, limit: Duration, contested: [Int]) -> Report fails Trouble
+  advance(edit self, who: CopyId, limit: Duration, contested: [Int]) -> Report
+    fails Trouble | io.Error
 
   // Stops a copy between checkpoints, until its next `advance`.
-  freeze(edit self, who: CopyId) fails Trouble
+  freeze(edit self, who: CopyId) fails Trouble | io.Error
 
   // What a copy that was left running has done so far. Its next `advance` still reports that.
-  peek(edit self, who: CopyId) -> Report fails Trouble
-  kill(edit self, who: CopyId) fails Trouble
-  look(self) -> Scene fails Trouble
+  peek(edit self, who: CopyId) -> Report fails Trouble | io.Error
+  kill(edit self, who: CopyId) fails Trouble | io.Error
+  look(self) -> Scene fails Trouble | io.Error
 
   // The end of what a copy has printed.
   output(self, who: CopyId) -> Text
 
   // Runs the exercise's own check, and returns its output if it failed.
-  check(self, command: Str, ended: Tally) -> Text? fails Trouble
+  check(self, command: Str, ended: Tally) -> Text? fails Trouble | io.Error
 }
 
 // A run takes those of `steps` that are possible, and after them the usual choice at each turn.
@@ -82,7 +84,7 @@ pub fn play(edit stage: any Stage, exercise: Exercise, plan: Plan) -> Run {
 }
 
 fn take_turn(edit stage: any Stage, edit state: Board, exercise: Exercise, step: Step) {
-  require state.allows(step)
+  proved require state.allows(step)
 
   who = step.who
   if step.action is :kill {

@@ -1,0 +1,97 @@
+// The real stage: processes in a scratch folder.
+import exec
+import io
+import ./board { Report }
+import ./exercise { Exercise }
+import ./judge { Tally }
+import ./process { Running }
+import ./scene { Lock, Scene }
+import ./schedule { CopyId }
+import ./survey
+import ./trial { Plan, Run, Stage, Trouble }
+
+// `words` is the student's command. Its program, like `exercise_folder`, works from any folder.
+pub data Setup { exercise: Exercise, exercise_folder: Text, words: List<Text> }
+
+// Plays a plan in a new folder, and then removes the folder and whatever is still running.
+pub fn Setup.play_fresh(self, plan: Plan) -> Run {
+  io.with_temp_folder(folder => {
+    for name, contents in @exercise.files { io.save("{folder}/{name}", contents, durable: false) }
+    var stage = Bench { setup: self, folder }
+    trial.play(edit stage, @exercise, plan)
+  }) catch io.Error(e) {
+    fail Trouble { message: "{e}" }
+  }
+}
+
+type Bench { setup: read Setup, folder: Path, copies: Map<CopyId, Running> = Map() }
+
+fn Bench.started(self, who: CopyId) -> edit Running {
+  @copies.get(who) else panic("a copy's first turn starts it")
+}
+
+Bench is Stage {
+  fn advance(edit self, who: CopyId, limit: Duration, contested: [Int]) -> Report {
+    if not @copies.has(who) { @copies[who] = Running.start(@setup.words, @folder, who) }
+    @started(who).resume()
+    @started(who).await_report(limit, contested)
+  }
+
+  fn freeze(edit self, who: CopyId) { @started(who).freeze() }
+
+  fn peek(edit self, who: CopyId) -> Report { @started(who).peek() }
+
+  fn kill(edit self, who: CopyId) { @started(who).kill() }
+
+  fn look(self) -> Scene {
+    found = survey.of(@folder)
+    var locks = List<Lock>()
+    for holder, running in @copies {
+      for held in running.held_locks() {
+        name = found.names_by_inode.get(held.inode)
+        locks.push(Lock {
+          holder,
+          inode: held.inode,
+          name,
+          is_shared: held.is_shared,
+          range: held.range,
+        })
+      }
+    }
+
+    Scene { files: found.files, locks }
+  }
+
+  fn output(self, who: CopyId) -> Text { @started(who).printed.utf8_lossy() }
+
+  fn check(self, command: Str, ended: Tally) -> Text? {
+    options = exec.Start {
+      error: :same_as_output,
+      folder: @folder,
+      env: [
+        exec.Variable { name: "FINISHED", value: "{ended.finished}" },
+        exec.Variable { name: "KILLED", value: "{ended.killed}" },
+        exec.Variable { name: "EXERCISE_FOLDER", value: @setup.exercise_folder },
+      ],
+      group: :tree(0s),
+    }
+
+    ran = exec.run(
+      exec.any_program("sh", ["-c", command]),
+      options,
+      timeout: @setup.exercise.timeout,
+    ) catch e {
+      fail Trouble { message: "the exercise's check didn't finish: {e}" }
+    }
+
+    printed = ran.unchecked_output.utf8_lossy()
+    match ran.status {
+      :exited(0) => none
+      // The shell couldn't run the command, which isn't the student's fault.
+      :exited(126 | 127) => fail Trouble {
+        message: "the exercise's check can't run: {printed.trim()}",
+      }
+      else => printed
+    }
+  }
+}
