@@ -84,8 +84,7 @@ pub fn Board.allows(self, step: Step) -> Bool {
   is_anyone_ready = @statuses.any(status => status.is_ready())
   match step.action {
     :go => if is_anyone_ready { own.is_ready() } else { own is :waiting(_, :last_chance) }
-    :kill => is_anyone_ready
-      and own.checkpoint() is not none
+    :kill => own is :paused(_) | :waiting(:circling(_), :due | :last_chance)
       and @statuses.count(status => status is :killed) < @max_kills
   }
 }

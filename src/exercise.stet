@@ -30,6 +30,11 @@ pub data Exercise {
 
 pub fn Exercise.everyone(self) -> List<CopyId> { List.filled_by(@copies, who => CopyId(who)) }
 
+// A teacher's own check may count on every copy having run.
+pub fn Exercise.holds_for_fewer_copies(self) -> Bool {
+  not @promises.any(promise => promise is :check(_))
+}
+
 pub table Problem | message: Str {
   unknown_word    | "a line begins with copies, kills, schedules, turns, patience, timeout, give-up, file or promise"
   unknown_promise | "a promise is count, gone, alone or check"

@@ -6,6 +6,7 @@ import ./judge { Tally }
 import ./scene { Lock, Scene }
 import ./schedule { CopyId }
 import ./trial { Plan, Run, Stage }
+import ./trials { Trials }
 
 pub type LockId = Int where 0 <= it <= 1
 
@@ -112,4 +113,22 @@ pub fn play(program: [Op], exercise: Exercise, steps: Str) -> Run {
   var machine = Toy(program)
   plan = Plan { cast: exercise.everyone(), steps: schedule.parse(steps, exercise.copies) }
   trial.play(edit machine, exercise, plan)
+}
+
+// The runs whose numbers are in `odd_runs`, counting from 1, use `odd_program` instead.
+pub data ToyTrials {
+  program: List<Op>,
+  exercise: Exercise = counting,
+  odd_runs: List<Int> = [],
+  odd_program: List<Op> = [],
+  runs: List<Run> = [],
+}
+
+pub ToyTrials is Trials {
+  fn run(edit self, plan: Plan) -> Trials.run {
+    var machine = Toy(if @odd_runs.has(@runs.size + 1) { @odd_program } else { @program })
+    run = trial.play(edit machine, @exercise, plan) catch _ { panic("a toy has no troubles") }
+    @runs.push(run)
+    :ran(run)
+  }
 }

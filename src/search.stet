@@ -1,0 +1,142 @@
+// Tries schedules until one fails or the exercise's budget is spent.
+//
+// The first schedule takes the usual choice at every turn. Each later one follows an earlier one
+// for a while, and then departs from it. Those with the fewest departures come first, since most
+// races need only one or two.
+import ./exercise { Exercise, Promise }
+import ./schedule { Step }
+import ./trial { Plan, Run }
+import ./trials { Reproduced, Trials }
+
+pub type Coverage =
+  | all  // No schedule is left.
+  | budget_spent
+  | strayed  // The program didn't always act the same, so a schedule may have come up twice.
+  | replayed(Run)
+
+pub type Doubt = unrepeatable | out_of_turns | no_checkpoints | never_reached(checkpoint: Text)
+
+pub type Verdict = passed(Coverage) | failed(Reproduced) | unsure(Doubt)
+
+// `tried` leaves out the runs that only repeat or shorten a failure.
+pub data Finding { verdict: Verdict, tried: Int }
+
+pub fn explore(exercise: Exercise) -> Finding {
+  claim if succeeds { 1 <= result.tried <= exercise.max_schedules }
+
+  // A pass counts every run that was made, and every one of them kept the promises.
+  claim if succeeds and result.verdict is :passed(_) {
+    result.tried == Trials.run.calls.size
+      and every Trials.run(_) returned answer { answer is :ran(run) and run.outcome is :kept }
+  }
+
+  var frontier = Frontier {}, tried = 0, has_unrepeatable = false
+  var plan = Plan { cast: exercise.everyone(), steps: [] }
+  loop {
+    invariant 0 <= tried < exercise.max_schedules
+    invariant has_unrepeatable or tried == Trials.run.calls.size
+    invariant has_unrepeatable
+      or every Trials.run(_) returned answer { answer is :ran(past) and past.outcome is :kept }
+
+    run = trials.fresh(plan)
+    tried += 1
+    match run.outcome {
+      :kept => {}
+      :out_of_turns => return Finding { verdict: :unsure(:out_of_turns), tried }
+      :broken(_) => {
+        if trials.reproduce(run) is some(again) {
+          return Finding { verdict: :failed(again), tried }
+        }
+
+        has_unrepeatable = true
+      }
+    }
+
+    frontier.learn(plan, run, room: exercise.max_schedules - tried)
+    if tried == exercise.max_schedules { break }
+    plan = frontier.plans.pop_front() else break
+  }
+
+  if has_unrepeatable { return Finding { verdict: :unsure(:unrepeatable), tried } }
+  if frontier.blind_spot(exercise.promises) is some(doubt) {
+    return Finding { verdict: :unsure(doubt), tried }
+  }
+
+  Finding { verdict: :passed(frontier.coverage()), tried }
+}
+
+pub fn replay(exercise: Exercise, steps: [Step]) -> Finding {
+  claim if succeeds and result.verdict is :passed(_) {
+    result.tried == Trials.run.calls.size
+      and last Trials.run returned :ran(run)
+      and run.outcome is :kept
+  }
+
+  var cast = exercise.everyone()
+  if exercise.holds_for_fewer_copies() and not steps.is_empty() {
+    cast.retain(who => steps.any(step => step.who == who))
+  }
+
+  run = trials.fresh(Plan { cast, steps })
+  verdict: Verdict = match run.outcome {
+    :kept => :passed(:replayed(run))
+    :out_of_turns => :unsure(:out_of_turns)
+    :broken(_) => if trials.reproduce(run) is some(again) {
+      :failed(again)
+    } else {
+      :unsure(:unrepeatable)
+    }
+  }
+
+  Finding { verdict, tried: 1 }
+}
+
+// The schedules that are still to be tried, and what the others have shown.
+type Frontier {
+  plans: Deque<Plan> = Deque(),
+  has_left_some_out: Bool = false,
+  has_strayed: Bool = false,
+  checkpoints: Set<Text> = Set(),
+}
+
+// Queues the departures from a run, up to `room` plans in all. Departures from its planned steps
+// were queued by earlier runs, so no schedule is queued twice.
+fn Frontier.learn(edit self, plan: Plan, run: Run, room: Int) {
+  for turn in run.turns {
+    if turn.status.checkpoint() is some(name) { @checkpoints.add(name) }
+  }
+
+  steps = run.steps()
+  if steps.first_items(plan.steps.size) != plan.steps {
+    @has_strayed = true
+    return
+  }
+
+  for at in plan.steps.size..steps.size {
+    for alternative in run.turns[at].alternatives {
+      if @plans.size >= room {
+        @has_left_some_out = true
+        return
+      }
+
+      @plans.push_back(Plan { cast: plan.cast, steps: steps[..at] + [alternative] })
+    }
+  }
+}
+
+fn Frontier.coverage(self) -> Coverage {
+  if @has_strayed { :strayed } else if @has_left_some_out { :budget_spent } else { :all }
+}
+
+// Without checkpoints the copies never overlap, and any program would pass.
+fn Frontier.blind_spot(self, promises: [Promise]) -> Doubt? {
+  if @checkpoints.is_empty() { return :no_checkpoints }
+  for promise in promises {
+    :alone(names) = promise else continue
+    if names.first_where(name => not @checkpoints.has(name)) is some(name) {
+      return :never_reached(name)
+    }
+  }
+
+  none
+}

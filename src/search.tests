@@ -1,0 +1,70 @@
+import ./toy { Op, ToyTrials, counting, increment }
+
+const atomic_increment: List<Op> = [:checkpoint("before"), :read, :write]
+const three = Exercise { ..counting, copies: 3 }
+
+// Three copies of two turns each can be interleaved in 6! / (2! 2! 2!) = 90 ways.
+test "every order is tried once"
+    with Trials = ToyTrials { program: atomic_increment, exercise: three } {
+  budget = each(1, 89, 90, 91)
+  found = explore(Exercise { ..three, max_schedules: budget })
+  expect found.tried == min(budget, 90)
+  expect found.verdict == :passed(if budget < 90 { :budget_spent } else { :all })
+  expect Set.of(Trials.runs.map(run => schedule.format(run.steps()))).size == found.tried
+}
+
+// Each of the 6 orders comes with no kill, with A killed, and with B killed.
+test "every kill is tried"
+    with Trials = ToyTrials {
+      program: atomic_increment,
+      exercise: Exercise { ..counting, max_kills: 1 },
+    } {
+  expect explore(Exercise { ..counting, max_kills: 1 })
+    == Finding { verdict: :passed(:all), tried: 18 }
+}
+
+test "a race is found and run again" with Trials = ToyTrials { program: increment } {
+  expect explore(counting) is Finding { verdict: :failed(_), tried: 3 }
+  expect Trials.runs.size == 4 and Trials.runs[2] == Trials.runs[3]
+}
+
+test "a failure that doesn't repeat is neither reported nor passed"
+    with Trials = ToyTrials { program: atomic_increment, odd_runs: [3], odd_program: increment } {
+  expect explore(counting) == Finding { verdict: :unsure(:unrepeatable), tried: 6 }
+}
+
+test "nor is it reported by a replay"
+    with Trials = ToyTrials { program: atomic_increment, odd_runs: [1], odd_program: increment } {
+  expect replay(counting, schedule.parse("A B", 2)).verdict == :unsure(:unrepeatable)
+}
+
+test "failing by other steps isn't a repeat"
+    with Trials = ToyTrials { program: increment, odd_runs: [2], odd_program: [] } {
+  expect replay(counting, schedule.parse("A B", 2)).verdict == :unsure(:unrepeatable)
+}
+
+test "a program that strays isn't said to be covered"
+    with Trials = ToyTrials {
+      program: atomic_increment,
+      odd_runs: [5],
+      odd_program: [:read, :write],
+    } {
+  expect explore(counting).verdict == :passed(:strayed)
+}
+
+test "a program with no checkpoints doesn't pass"
+    with Trials = ToyTrials { program: [:read, :write] } {
+  expect explore(counting).verdict == :unsure(:no_checkpoints)
+}
+
+test "nor does one that skips a promised checkpoint"
+    with Trials = ToyTrials { program: atomic_increment } {
+  expect explore(Exercise { promises: [:alone(["before", "inside"])] }).verdict
+    == :unsure(:never_reached("inside"))
+}
+
+test "a replay has only the copies that it names"
+    with Trials = ToyTrials { program: increment, exercise: three } {
+  expect replay(three, schedule.parse("C C A", 3)).verdict is :passed(:replayed(run))
+    and schedule.format(run.steps()) == "C C A A"
+}

@@ -1,0 +1,49 @@
+// Runs in fresh folders, and the only way to get a failure that may be reported.
+import ./judge { Failure }
+import ./trial { Plan, Run, Trouble }
+
+pub port Trials {
+  // Plays the plan with new copies, in a new folder.
+  run(plan: Plan) within forever -> ran(Run) | trouble(Trouble)
+}
+
+pub fn fresh(plan: Plan) -> Run {
+  claim Trials.run.calls.size == 1
+  claim if succeeds {
+    last Trials.run(plan) returned :ran(run) and identical(run, result)
+  }
+
+  match take Trials.run(plan) {
+    :ran(run) => run
+    :trouble(trouble) => fail trouble
+    :timed_out | :canceled | :malformed => fail Trouble { message: "interrupted" }
+  }
+}
+
+// A run that repeated an earlier one's failure. No other module can make one.
+pub type Reproduced { pub readonly run: Run, pub readonly failure: Failure }
+
+pub fn reproduce(first: Run) -> Reproduced? {
+  claim if succeeds and result is some(again) {
+    last Trials.run(plan) returned :ran(run)
+      and identical(run, again.run)
+      and plan.cast == first.cast
+      and plan.steps == first.turns.map(turn => turn.step)
+  }
+
+  claim if succeeds and result is some(again) {
+    again.run.turns.map(turn => turn.step) == first.turns.map(turn => turn.step)
+      and again.run.outcome == :broken(again.failure)
+      and first.outcome is :broken(failure)
+      and again.failure.is_like(failure)
+  }
+
+  :broken(expected) = first.outcome else return none
+  run = fresh(first.plan())
+  :broken(failure) = run.outcome else return none
+  if run.steps() == first.steps() and failure.is_like(expected) {
+    Reproduced { run, failure }
+  } else {
+    none
+  }
+}
