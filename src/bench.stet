@@ -9,19 +9,29 @@ import ./scene { Lock, Scene }
 import ./schedule { CopyId }
 import ./survey
 import ./trial { Plan, Run, Stage, Trouble }
+import ./trials { Trials }
 
 // `words` is the student's command. Its program, like `exercise_folder`, works from any folder.
 pub data Setup { exercise: Exercise, exercise_folder: Text, words: List<Text> }
 
-// Plays a plan in a new folder, and then removes the folder and whatever is still running.
-pub fn Setup.play_fresh(self, plan: Plan) -> Run {
-  io.with_temp_folder(folder => {
-    for name, contents in @exercise.files { io.save("{folder}/{name}", contents, durable: false) }
-    var stage = Bench { setup: self, folder }
-    trial.play(edit stage, @exercise, plan)
-  }) catch io.Error(e) {
-    fail Trouble { message: "{e}" }
+pub Setup is Trials {
+  fn run(self, plan: Plan) -> Trials.run {
+    run = io.with_temp_folder(folder => @play_in(folder, plan)) catch e {
+      return match e {
+        Trouble(trouble) => :trouble(trouble)
+        io.Error(error) => :trouble(Trouble { message: "{error}" })
+      }
+    }
+
+    :ran(run)
   }
+}
+
+// Whatever is still running is killed as this returns.
+fn Setup.play_in(self, folder: Path, plan: Plan) -> Run {
+  for name, contents in @exercise.files { io.save("{folder}/{name}", contents, durable: false) }
+  var stage = Bench { setup: self, folder }
+  trial.play(edit stage, @exercise, plan)
 }
 
 type Bench { setup: read Setup, folder: Path, copies: Map<CopyId, Running> = Map() }

@@ -1,16 +1,22 @@
 import cli
 import io
+import sockets
 import system
+import tasks
 import ./bench { Setup }
 import ./exercise
+import ./report
 import ./schedule
+import ./search
 import ./story
-import ./trial { Plan, Trouble }
+import ./trial { Trouble }
+import ./trials { Trials }
 
 // Runs copies of PROGRAM in many orders, and checks the promises in the file EXERCISE.
 data Options {
-  interpreter: cli.Setting?,  // run PROGRAM with this, such as python3
-  replay: Text,               // run just this schedule, such as "A B kill-A B"
+  interpreter: cli.Setting?,      // run PROGRAM with this, such as python3
+  schedules: exercise.Positive?,  // try at most N schedules, whatever the exercise says
+  replay: Text?,                  // run just this schedule, such as "A B kill-A B"
   exercise: cli.File,
   program: cli.File,
   arguments: List<Text>,
@@ -18,6 +24,7 @@ data Options {
 
 Options is cli.Cli {
   interpreter as "--with INTERPRETER",
+  schedules as "--schedules N",
   replay as "--replay SCHEDULE",
   exercise as "EXERCISE",
   program as "PROGRAM",
@@ -26,7 +33,14 @@ Options is cli.Cli {
 
 fn main() -> u8 {
   options = cli.read<Options>("examiner") catch e { return cli.report(e) }
+  (code, received) = sockets.until_signal([:int, :term, :hup], 10s, () => run(options))
+  if received is some(signal) { Signals.exit_with_signal(signal) }
+  code
+}
+
+fn run(options: Options) -> u8 {
   examine(options) catch e {
+    if tasks.is_canceled() { return io.report(2, "examiner: interrupted") }
     message = match e {
       Trouble(trouble) => trouble.message
       io.Error(error) => "{error}"
@@ -40,29 +54,34 @@ fn main() -> u8 {
 
 fn examine(options: Options) -> u8 {
   setup = prepare(options)
-  steps = schedule.parse(options.replay, setup.exercise.copies)
-  io.write_stdout(story.tell(setup.play_fresh(Plan { cast: setup.exercise.everyone(), steps })))
-  0
-}
-
-fn prepare(options: Options) -> Setup {
-  var words = List<Text>()
-  if options.interpreter is some(interpreter) {
-    // A link isn't resolved here, since Python finds its virtual environment by that name.
-    name = interpreter.text()
-    words.push(
-      if name.contains("/") and not name.starts_with("/") {
-        "{io.real_path(".")}/{name}"
-      } else {
-        name
-      }
-    )
+  finding = with Trials = setup {
+    match options.replay {
+      some(steps) => search.replay(setup.exercise, schedule.parse(steps, setup.exercise.copies))
+      none => search.explore(setup.exercise)
+    }
   }
 
+  io.write_stdout(report.write(finding, setup.exercise))
+  report.exit_code(finding)
+}
+
+// The copies run in a scratch folder, so paths are made absolute.
+fn prepare(options: Options) -> Setup {
+  var parsed = exercise.parse(io.read_text(options.exercise.path()))
+  if options.schedules is some(limit) { parsed.max_schedules = limit }
+
+  var words = List<Text>()
+  if options.interpreter is some(interpreter) { words.push(from_anywhere(interpreter.text())) }
   words.push(io.real_path(options.program.path()))
   Setup {
-    exercise: exercise.parse(io.read_text(options.exercise.path())),
+    exercise: parsed,
     exercise_folder: io.real_path(options.exercise.path()).cut_last('/').0,
     words: words + options.arguments,
   }
+}
+
+// This resolves no link, since Python finds its virtual environment by the name that it's run by.
+fn from_anywhere(command: Str) -> Text {
+  is_relative = command.contains("/") and not command.starts_with("/")
+  if is_relative { "{io.real_path(".")}/{command}" } else { command }
 }

@@ -1,0 +1,95 @@
+// Words a finding for the student.
+import ./exercise { Exercise }
+import ./judge { Failure }
+import ./schedule { letter }
+import ./search { Coverage, Doubt, Finding }
+import ./story { quote, safe }
+import ./trial { Run }
+import ./trials { Reproduced }
+
+pub fn exit_code(finding: Finding) -> u8 {
+  match finding.verdict {
+    :passed(_) => 0
+    :failed(_) => 1
+    :unsure(_) => 3
+  }
+}
+
+pub fn write(finding: Finding, exercise: Exercise) -> Text {
+  tried = finding.tried.with_noun("schedule", "schedules")
+  match finding.verdict {
+    :passed(coverage) =>
+      "PASSED: tried {tried}, and every promise was kept.\n{explain_coverage(coverage)}"
+    :failed(again) => explain_failure(again, tried)
+    :unsure(doubt) => "UNSURE: tried {tried}.\n{explain_doubt(doubt, exercise)}\n"
+  }
+}
+
+fn explain_coverage(coverage: Coverage) -> Text {
+  match coverage {
+    :all => "The examiner has no others to try.\n"
+    :budget_spent => "There are more, which a larger --schedules would try.\n"
+    :strayed =>
+      "The program didn't always act the same, so some may be repeats, and others missed.\n"
+    :replayed(run) => "Its steps were: {schedule.format(run.steps())}\n\n{story.tell(run)}"
+  }
+}
+
+fn explain_doubt(doubt: Doubt, exercise: Exercise) -> Text {
+  match doubt {
+    :unrepeatable => """
+      A schedule came out differently when it was run again in a fresh folder.
+      Does the program depend on the time, on chance, or on a file outside its folder?
+      """
+    :out_of_turns => """
+      The last was still going after {exercise.max_turns.with_noun("turn", "turns")}.
+      Either the program loops forever, or the exercise needs a larger `turns`.
+      """
+    :no_checkpoints =>
+      "The program announced no checkpoint, so its copies couldn't be made to collide."
+    :never_reached(name) =>
+      "The exercise has a promise about {quote(name)}, which no copy announced."
+  }
+}
+
+fn explain_failure(again: Reproduced, tried: Str) -> Text {
+  """
+    FAILED: {headline(again.failure, again.run)}
+
+    {story.tell(again.run)}{evidence(again.failure, again.run)}
+    Tried {tried}. This one failed again in a fresh folder.
+    To run it yourself, add: --replay "{schedule.format(again.run.steps())}"
+
+    """
+}
+
+fn headline(failure: Failure, run: Run) -> Text {
+  ending = run.turns.last() else panic("a run has a copy, and so a turn")
+  match failure {
+    :crashed => "copy {letter(ending.step.who)} {story.describe(ending.status, ending.scene)}."
+    :deadlocked => "deadlock. Every copy that's left is waiting for a lock that one of them holds."
+    :stuck => "stuck. Every copy that's left was given time to go on, and none did."
+    :not_alone(names) =>
+      "two copies are at {names.map(name => quote(name)).join(" or ")} at the same time."
+    :miscounted(file, low, high) => {
+      wanted = if low == high { "{low}" } else { "a number from {low} to {high}" }
+      found = ending.scene.files.get(file).map(contents => story.show(contents)) else "missing"
+      "{safe(file)} should hold {wanted}, but is {found}."
+    }
+    :left_behind(file) => "{safe(file)} should be gone at the end."
+    :check_failed(command, _) => "this check didn't pass: {safe(command)}"
+  }
+}
+
+fn evidence(failure: Failure, run: Run) -> Text {
+  match failure {
+    :crashed => excerpt("The copy's output ended with:", run.last_output)
+    :check_failed(_, output) => excerpt("The check printed:", output)
+    :deadlocked | :stuck | :not_alone(_) | :miscounted(_, _, _) | :left_behind(_) => ""
+  }
+}
+
+fn excerpt(heading: Str, output: Str) -> Text {
+  if output.is_blank() { return "" }
+  "\n{heading}\n{output.lines().map(line => "  {safe(line.replace("\t", "    "))}\n").join("")}"
+}
