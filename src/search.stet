@@ -5,6 +5,7 @@
 // races need only one or two.
 import ./exercise { Exercise, Promise }
 import ./schedule { Step }
+import ./shorten { shorten }
 import ./trial { Plan, Run }
 import ./trials { Reproduced, Trials }
 
@@ -45,7 +46,7 @@ pub fn explore(exercise: Exercise) -> Finding {
       :out_of_turns => return Finding { verdict: :unsure(:out_of_turns), tried }
       :broken(_) => {
         if trials.reproduce(run) is some(again) {
-          return Finding { verdict: :failed(again), tried }
+          return Finding { verdict: :failed(shorten(again, exercise)), tried }
         }
 
         has_unrepeatable = true

@@ -25,7 +25,8 @@ test "every kill is tried"
 
 test "a race is found and run again" with Trials = ToyTrials { program: increment } {
   expect explore(counting) is Finding { verdict: :failed(_), tried: 3 }
-  expect Trials.runs.size == 4 and Trials.runs[2] == Trials.runs[3]
+  expect Trials.run.calls.count(call => not call.args.plan.is_draft) == 4
+  expect Trials.runs[2] == Trials.runs[3]
 }
 
 test "a failure that doesn't repeat is neither reported nor passed"

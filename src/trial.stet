@@ -32,7 +32,12 @@ pub trait Stage {
 }
 
 // A run takes those of `steps` that are possible, and after them the usual choice at each turn.
-pub data Plan { cast: List<CopyId>, steps: List<Step> }
+pub data Plan {
+  cast: List<CopyId>,
+  steps: List<Step>,
+  // A draft cuts last chances short to save time, so its failure is only a guess.
+  is_draft: Bool = false,
+}
 
 // `status` and `scene` are as the step left them.
 pub data Turn { step: Step, alternatives: List<Step>, status: Status, scene: Scene }
@@ -53,6 +58,7 @@ pub fn Run.steps(self) -> List<Step> { @turns.map(turn => turn.step) }
 pub fn Run.plan(self) -> Plan { Plan { cast: @cast, steps: @steps() } }
 
 pub fn play(edit stage: any Stage, exercise: Exercise, plan: Plan) -> Run {
+  timeout = if plan.is_draft { exercise.timeout / 10 } else { exercise.timeout }
   opening = stage.look()
   var state = Board(exercise, plan.cast, opening), turns = List<Turn>(), position = 0
   var outcome: Outcome = :out_of_turns
@@ -74,7 +80,7 @@ pub fn play(edit stage: any Stage, exercise: Exercise, plan: Plan) -> Run {
     step = plan.steps.get(position) else choices[0]
     position += 1
 
-    take_turn(edit stage, edit state, exercise, step)
+    take_turn(edit stage, edit state, step, exercise.patience, timeout)
     alternatives = choices.filter(choice => choice != step)
     turns.push(Turn { step, alternatives, status: state.statuses[step.who], scene: state.scene })
   }
@@ -83,7 +89,13 @@ pub fn play(edit stage: any Stage, exercise: Exercise, plan: Plan) -> Run {
   Run { cast: plan.cast, opening, turns, outcome, last_output }
 }
 
-fn take_turn(edit stage: any Stage, edit state: Board, exercise: Exercise, step: Step) {
+fn take_turn(
+  edit stage: any Stage,
+  edit state: Board,
+  step: Step,
+  patience: Duration,
+  timeout: Duration,
+) {
   proved require state.allows(step)
 
   who = step.who
@@ -91,10 +103,10 @@ fn take_turn(edit stage: any Stage, edit state: Board, exercise: Exercise, step:
     stage.kill(who)
     state.record_kill(who, stage.look())
   } else if state.statuses[who] is :waiting(_, :last_chance) {
-    give_last_chance(edit stage, edit state, who, exercise.timeout)
+    give_last_chance(edit stage, edit state, who, timeout)
   } else {
     contested = state.scene.locks.filter(lock => lock.holder != who).map(lock => lock.inode)
-    report = stage.advance(who, exercise.patience, contested)
+    report = stage.advance(who, patience, contested)
 
     // Left running, it would race the copy that frees its lock, and the run wouldn't repeat.
     if report is :blocked(_) | :silent { stage.freeze(who) }

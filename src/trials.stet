@@ -22,18 +22,19 @@ pub fn fresh(plan: Plan) -> Run {
 
 // A run that repeated an earlier one's failure. No other module can make one.
 pub type Reproduced { pub readonly run: Run, pub readonly failure: Failure }
+  claim @run.outcome == :broken(@failure)
 
 pub fn reproduce(first: Run) -> Reproduced? {
   claim if succeeds and result is some(again) {
     last Trials.run(plan) returned :ran(run)
       and identical(run, again.run)
+      and not plan.is_draft
       and plan.cast == first.cast
       and plan.steps == first.turns.map(turn => turn.step)
   }
 
   claim if succeeds and result is some(again) {
     again.run.turns.map(turn => turn.step) == first.turns.map(turn => turn.step)
-      and again.run.outcome == :broken(again.failure)
       and first.outcome is :broken(failure)
       and again.failure.is_like(failure)
   }

@@ -6,17 +6,17 @@ set -e
 examine 0 "$examples/counter.exercise" "$examples/flock.sh"
 says 'PASSED: tried 200 schedules'
 
-# fails PROGRAM HEADLINE: it also fails with the same story when its schedule is replayed.
+# fails PROGRAM SCHEDULE HEADLINE: replaying the schedule also tells the same story.
 fails() {
   examine 1 "$examples/counter.exercise" "$examples/$1"
-  says "FAILED: $2"
+  says "--replay \"$2\""
+  says "FAILED: $3"
   grep -v '^Tried' out > found
-  steps=$(sed -n 's/.*--replay "\(.*\)"$/\1/p' out)
-  examine 1 --replay "$steps" "$examples/counter.exercise" "$examples/$1"
+  examine 1 --replay "$2" "$examples/counter.exercise" "$examples/$1"
   grep -v '^Tried' out | diff found -
 }
 
-fails no-lock.sh 'counter should hold'
-fails late-flush.py 'counter should hold'
-fails lock-folder.sh stuck
-fails two-locks.sh deadlock
+fails no-lock.sh 'A B B A' 'counter should hold 2, but is "1".'
+fails late-flush.py 'A A B B B A' 'counter should hold 2, but is "1".'
+fails lock-folder.sh 'A kill-A B B B' stuck
+fails two-locks.sh 'A B B A A B' deadlock

@@ -1,0 +1,73 @@
+// Makes a failing schedule easier to follow: fewer turns, fewer copies and fewer switches.
+import ./exercise { Exercise }
+import ./schedule { Step }
+import ./trial { Plan, Run }
+import ./trials { Reproduced }
+
+// Tries at most as many schedules as the search may.
+pub fn shorten(found: Reproduced, exercise: Exercise) -> Reproduced {
+  claim if succeeds {
+    result.run.turns.size <= found.run.turns.size and result.failure.is_like(found.failure)
+  }
+
+  var best = copy found.run, tried = Set<Plan>()
+  while tried.size < exercise.max_schedules {
+    invariant best.outcome is :broken(shown) and shown.is_like(found.failure)
+
+    plans = simpler_plans(best.plan(), exercise.holds_for_fewer_copies())
+    plan = plans.first_where(candidate => not tried.has(candidate)) else break
+    tried.add(plan)
+    run = trials.fresh(Plan { ..copy plan, is_draft: true })
+    if run.outcome is :broken(failure)
+        and failure.is_like(found.failure)
+        and effort(run) < effort(best) {
+      best = run
+    }
+  }
+
+  if best.plan() == found.run.plan() { return found }
+  trials.reproduce(best) else found
+}
+
+// How hard a run is to follow.
+fn effort(run: Run) -> (Int, Int, Int) {
+  (run.turns.size, run.cast.size, stretches(run.steps()).size)
+}
+
+fn simpler_plans(plan: Plan, may_drop_copies: Bool) -> List<Plan> {
+  var plans = List<Plan>()
+  if may_drop_copies and plan.cast.size > 1 {
+    for dropped in plan.cast.reversed() {
+      plans.push(Plan {
+        cast: plan.cast.filter(who => who != dropped),
+        steps: plan.steps.filter(step => step.who != dropped),
+      })
+    }
+  }
+
+  steps = plan.steps
+  for (start, end) in stretches(steps) {
+    plans.push(Plan { ..plan, steps: steps[..start] + steps[end..] })
+    plans.push(Plan { ..plan, steps: steps[..start] + steps[start + 1..] })
+
+    // Joins the stretch to the same copy's previous one.
+    previous = steps[..start].find_last_where(step => step.who == steps[start].who) else continue
+    joined = steps[..=previous] + steps[start..end] + steps[previous + 1..start] + steps[end..]
+    plans.push(Plan { ..plan, steps: joined })
+  }
+
+  plans
+}
+
+// Where each stretch of one copy's steps starts and ends.
+fn stretches(steps: [Step]) -> List<(Int, Int)> {
+  var bounds = List<(Int, Int)>(), start = 0
+  for end in 1..=steps.size {
+    if end == steps.size or steps[end].who != steps[start].who {
+      bounds.push((start, end))
+      start = end
+    }
+  }
+
+  bounds
+}

@@ -1,0 +1,47 @@
+import ./toy { Op, ToyTrials, counting, increment }
+import ./trials { Trials }
+
+const three = Exercise { ..counting, copies: 3, max_kills: 1 }
+
+const padded: List<Op> = [
+  :checkpoint("start"),
+  :read,
+  :checkpoint("read"),
+  :write,
+  :checkpoint("done"),
+]
+
+fn shortened(machine: ToyTrials, steps: Str) -> Text {
+  var provider = copy machine
+  with Trials = edit provider {
+    found =
+      trials.reproduce(toy.play(machine.program, machine.exercise, steps)) else panic("it fails")
+    schedule.format(shorten(found, machine.exercise).run.steps())
+  }
+}
+
+test "a needless copy and needless switches go" {
+  expect shortened(ToyTrials { program: padded, exercise: three }, "A B C A B C A B C A B C")
+    == "A A B B B B A A"
+}
+
+test "a kill comes as early as it can" {
+  program = [Op.mkdir(false)] + padded + [Op.rmdir]
+  expect shortened(ToyTrials { program, exercise: three }, "A B A C A kill-A") == "A kill-A B B"
+}
+
+test "every copy stays if the exercise has a check of its own" {
+  checked = Exercise { ..three, promises: three.promises + [:check("true")] }
+  expect shortened(ToyTrials { program: increment, exercise: checked }, "A B C").contains("C")
+}
+
+test "a shorter failure that doesn't repeat gives way to the longer one" {
+  machine = ToyTrials {
+    program: increment,
+    exercise: three,
+    odd_runs: List.filled_by(200, run => run + 3),
+    odd_program: [:read, :write],
+  }
+
+  expect shortened(machine, "A B C A B C") == "A B C A B C"
+}
