@@ -68,7 +68,16 @@ pub fn Board.new(exercise: Exercise, cast: [CopyId], take scene: Scene) -> Board
   Board { statuses, scene, max_kills: exercise.max_kills, give_up_code: exercise.give_up_code }
 }
 
-fn Status.is_ready(self) -> Bool { self is :unstarted | :paused(_) | :waiting(_, :due) }
+// Only the copies with the highest priority may go, and never one with 0. A copy that's asleep on a
+// lock has its last chance after the others, since one of them may be the lock's slow holder.
+fn Status.priority(self) -> Int {
+  match self {
+    :unstarted | :paused(_) | :waiting(_, :due) => 3
+    :waiting(:circling(_) | :silent, :last_chance) => 2
+    :waiting(:lock(_), :last_chance) => 1
+    :waiting(_, :spent) | :absent | :finished | :gave_up | :killed | :exited(_) | :signaled(_) => 0
+  }
+}
 
 pub fn Board.allows(self, step: Step) -> Bool {
   // A copy is killed only at a checkpoint, and only while the exercise has kills left.
@@ -81,9 +90,8 @@ pub fn Board.allows(self, step: Step) -> Bool {
   claim if step.action is :go and @statuses.get(step.who) is some(:paused(_)) { result }
 
   own = @statuses.get(step.who) else return false
-  is_anyone_ready = @statuses.any(status => status.is_ready())
   match step.action {
-    :go => if is_anyone_ready { own.is_ready() } else { own is :waiting(_, :last_chance) }
+    :go => own.priority() > 0 and @statuses.all(status => status.priority() <= own.priority())
     :kill => own is :paused(_) | :waiting(:circling(_), :due | :last_chance)
       and @statuses.count(status => status is :killed) < @max_kills
   }

@@ -69,3 +69,10 @@ test "a copy that stays silent doesn't wake another silent one" {
   board.record(0, :silent, with_lock_folder)
   expect board.statuses[1] == :waiting(:silent, :last_chance)
 }
+
+test "a slow holder has its last chance before the copy that waits for it" {
+  var board = two_copies()
+  board.record(0, :silent, locked_by_a)
+  board.record(1, :blocked(7), locked_by_a)
+  expect board.offers() == "A"
+}

@@ -1,0 +1,64 @@
+#!/bin/sh
+# However a copy waits for a paused copy's lock, it isn't called deadlocked or stuck.
+set -e
+. "$(dirname "$0")/helpers.sh"
+
+# counter NAME LOCK UNLOCK: makes a program that counts between those two commands.
+counter() {
+  student "$1" <<END
+$2
+read -r number < counter
+checkpoint read
+echo \$((number + 1)) > counter
+$3
+END
+}
+
+exercise 'patience 200ms' 'timeout 30s' 'schedules 12' 'file counter 0' 'promise count counter'
+counter silent 'until mkdir lock; do sleep 0.01; done' 'rmdir lock'
+counter spinning 'set -C; until true > lock; do :; done; set +C' 'rm lock'
+counter circling 'until checkpoint try; ln -s $$ lock; do checkpoint busy; done' 'rm lock'
+counter logging 'until mkdir lock; do echo busy >> log; checkpoint busy; done' 'rmdir lock'
+counter polling 'exec 9> lock; until flock -n 9; do checkpoint busy; done' ''
+counter slow 'exec 9> lock; flock 9; sleep 0.3' ''
+for program in silent spinning circling logging polling slow; do
+  examine 0 exercise $program
+done
+
+# A last chance leaves time to break a stale lock.
+exercise 'kills 1' 'timeout 30s' 'file counter 0' 'promise count counter'
+counter breaking 'n=0; until mkdir lock; do checkpoint busy; n=$((n + 1)); [ $n -lt 30 ] || rmdir lock; done' 'rmdir lock'
+examine 0 exercise breaking
+
+# A's wait runs out during B's last chance, and A is then paused with the lock that B wants.
+exercise 'timeout 2s' 'promise gone nothing'
+student late <<'END'
+if [ "$EXAMINER_COPY" = A ]; then exec 3> a 4> b; limit=3; else exec 3> b 4> a; limit=60; fi
+flock 3
+checkpoint "has one"
+flock -w $limit 4 || checkpoint "backs off"
+END
+examine 0 --replay "A B B A A B" exercise late
+says 'reaches "backs off"'
+
+# The kernel sees both waiters, so a program that handles EDEADLK gets it.
+cat > refused.py <<'END'
+import fcntl, os
+names = "ab" if os.environ["EXAMINER_COPY"] == "A" else "ba"
+first, second = (open(name, "w") for name in names)
+fcntl.lockf(first, fcntl.LOCK_EX)
+os.write(7, b"has one\n")
+os.read(8, 1)
+try:
+    fcntl.lockf(second, fcntl.LOCK_EX)
+except OSError:
+    open("refused", "w").close()
+END
+exercise 'patience 30s' 'timeout 2s' 'promise check test -e refused'
+examine 0 --replay "A B" --with python3 exercise refused.py
+
+# A copy that waits for itself is deadlocked.
+exercise 'copies 1' 'timeout 200ms' 'promise gone nothing'
+counter twice 'exec 3> lock 4> lock; flock 3; flock 4' ''
+examine 1 exercise twice
+says 'FAILED: deadlock'
