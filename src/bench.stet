@@ -1,5 +1,6 @@
 // The real stage: processes in a scratch folder.
 import exec
+import file_details
 import io
 import ./board { Report }
 import ./exercise { Exercise }
@@ -16,7 +17,7 @@ pub data Setup { exercise: Exercise, exercise_folder: Text, words: List<Text> }
 
 pub Setup is Trials {
   fn run(self, plan: Plan) -> Trials.run {
-    run = io.with_temp_folder(folder => @play_in(folder, plan)) catch e {
+    run = with_scratch_folder(folder => @play_in(folder, plan)) catch e {
       return match e {
         Trouble(trouble) => :trouble(trouble)
         io.Error(error) => :trouble(Trouble { message: "{error}" })
@@ -25,6 +26,27 @@ pub Setup is Trials {
 
     :ran(run)
   }
+}
+
+fn with_scratch_folder(play: fn(Path) -> Run fails Trouble | io.Error) -> Run {
+  io.with_temp_folder(folder => {
+    run = play(folder) catch e {
+      as_cleanup(() => open_up(folder))
+      fail e
+    }
+
+    as_cleanup(() => open_up(folder))
+    run
+  })
+}
+
+// A folder that a copy made with no permissions couldn't be removed otherwise.
+fn open_up(path: Path) {
+  folder = io.Folder.open_to_edit(path)
+  _ = folder.walk(enter: below => {
+    file_details.set_metadata(folder, below, mode: 0o700)
+    true
+  })
 }
 
 // Whatever is still running is killed as this returns.

@@ -1,0 +1,52 @@
+#!/bin/sh
+# No process or folder is left, whatever the copies do and however the examiner ends.
+set -e
+. "$(dirname "$0")/helpers.sh"
+
+are_all_gone() {
+  for pid in $(cat pids); do
+    ! grep -qs '^State:.[^ZX]' "/proc/$pid/status" || return 1
+  done
+}
+
+eventually() {
+  for _ in $(seq 200); do
+    if "$@"; then return; fi
+    sleep 0.1
+  done
+  fail "never true: $*"
+}
+
+student untidy <<'END'
+setsid sleep 60 &
+echo $$ $! >> "$1"
+mkdir -p "$EXAMINER_COPY/closed"
+cd "$EXAMINER_COPY"
+mkfifo pipe
+ln -s "$1" link
+head -c 3000000 /dev/zero | tee closed/large
+chmod 0 closed/large closed
+checkpoint inside
+END
+exercise 'patience 30s' 'promise alone inside'
+examine 1 exercise untidy "$PWD/pids"
+are_all_gone
+
+# Copy A is frozen, and copy B is running, when the signal comes.
+student sleepy <<'END'
+sleep 60 &
+echo $$ $! >> "$1"
+wait
+END
+have_both_started() { [ "$(wc -l < pids)" = 2 ]; }
+exercise 'timeout 60s' 'promise gone lock'
+for signal in TERM KILL; do
+  : > pids
+  "$PROGRAM" exercise sleepy "$PWD/pids" > out 2>&1 &
+  examiner=$!
+  eventually have_both_started
+  kill -$signal $examiner
+  if wait $examiner; then fail "an interrupted examination passed"; fi
+  eventually are_all_gone
+  [ $signal = KILL ] || [ -z "$(ls -A scratch)" ] || fail "a scratch folder was left"
+done
