@@ -3,16 +3,19 @@
 set -e
 . "$(dirname "$0")/helpers.sh"
 
-examine 0 "$examples/counter.exercise" "$examples/flock.sh"
+# On a busy machine, a slow start mustn't count as a turn.
+exercise "$(cat "$examples/counter.exercise")" 'patience 30s'
+
+examine 0 exercise "$examples/flock.sh"
 says 'PASSED: tried 200 schedules'
 
 # fails PROGRAM SCHEDULE HEADLINE: replaying the schedule also tells the same story.
 fails() {
-  examine 1 "$examples/counter.exercise" "$examples/$1"
+  examine 1 exercise "$examples/$1"
   says "--replay \"$2\""
   says "FAILED: $3"
   grep -v '^Tried' out > found
-  examine 1 --replay "$2" "$examples/counter.exercise" "$examples/$1"
+  examine 1 --replay "$2" exercise "$examples/$1"
   grep -v '^Tried' out | diff found -
 }
 

@@ -31,7 +31,7 @@ counter breaking 'n=0; until mkdir lock; do checkpoint busy; n=$((n + 1)); [ $n 
 examine 0 exercise breaking
 
 # A's wait runs out during B's last chance, and A is then paused with the lock that B wants.
-exercise 'timeout 2s' 'promise gone nothing'
+exercise 'patience 30s' 'timeout 2s' 'promise gone nothing'
 student late <<'END'
 if [ "$EXAMINER_COPY" = A ]; then exec 3> a 4> b; limit=3; else exec 3> b 4> a; limit=60; fi
 flock 3
