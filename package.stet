@@ -2,7 +2,8 @@ stet 55 sha384:26ddffcae810c9e652173bd82c143449b901fbec22662ef3d37be99e9c436ea6b
 
 // All that this program may access. If its code needs more, stet check says what to add.
 limits src/main.stet
-  may read $1, $2, ., /proc
+  // It reads /proc, and follows links to the exercise and the program wherever they lead.
+  may read anything
   may edit $TMPDIR, /tmp
   // It runs the student's program, and the exercise's checks.
   may run anything

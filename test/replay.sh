@@ -28,3 +28,7 @@ echo $(($(cat counter) + 1)) > counter
 END
 examine 0 --replay "A B C A C" exercise grouped
 grep -q '^5 .*C locks lock' out
+
+# The program may be a link.
+ln -s "$examples/flock.sh" linked
+examine 0 --replay A exercise linked
