@@ -4,6 +4,7 @@
 - The spec doesn't say how an exercise states its promise. Here the teacher writes a small text file.
 - The spec doesn't say what to report when a failure won't reproduce. It can't be called a failure,
   and a pass would mislead, so there is a third verdict, UNSURE.
+- The spec doesn't ask for a sandbox, and there is none. Will teachers run work that they don't trust?
 
 ## Rules that must always hold
 1. I'm told that my program failed only after that same schedule has failed again in a fresh folder.
@@ -11,4 +12,25 @@
 3. A pass says exactly how many schedules were tried, and none of them went wrong.
 4. Copies are killed only at checkpoints, and no more often than the exercise allows.
 5. The shortened schedule shows the same failure, and is never longer than the one that was found.
-6. The examiner leaves no process and no scratch folder behind.
+6. The examiner leaves no process behind, and no scratch folder unless it gets SIGKILL itself.
+
+## Other rules
+- A program that doesn't act the same each time can pass, but the report says that schedules may have
+  been repeated or missed.
+- A waiting copy isn't offered a turn until something changes or nobody else can move. So a program
+  that's slower than `patience` is tried in fewer orders.
+- The search goes on after a failure that doesn't repeat, and stops at a schedule that runs out of turns.
+- A failing report's count leaves out the runs that repeated and shortened the failure.
+- Shortening tries at most `schedules` more schedules. It may leave out copies, unless the exercise
+  has a `check`. If the short schedule doesn't fail again, the long one is shown.
+- `--replay` runs only the copies that it names, unless the exercise has a `check`. It passes over steps
+  that aren't possible, and finishes the run by itself. It repeats a failure, but doesn't shorten it,
+  and doesn't look for missing checkpoints.
+- A copy may use the `give-up` code only once another copy has started.
+- A kill is SIGKILL. When a copy ends or is killed, so is everything that it started.
+- A copy seen to pass a checkpoint without permission, or a checkpoint's name of 4,096 bytes or more,
+  ends the examination with code 2. So does a check that can't run or doesn't finish.
+- A copy's input is empty. The last 1,024 bytes of its output are shown only if it crashes.
+- A story shows at most the first 1,024 bytes of a file, without a final newline. A longer file isn't
+  read as a counter.
+- Where /proc hides a process's system calls, a wait for a lock counts as silence, and a deadlock as stuck.

@@ -122,7 +122,7 @@ pub fn Running.peek(edit self) -> Report {
   (line, rest) = @heard.cut('\n')
   if line.size >= max_announcement_bytes {
     fail Trouble {
-      message: "{@name} announced a checkpoint of over {max_announcement_bytes} bytes",
+      message: "{@name} announced a checkpoint of {max_announcement_bytes} bytes or more",
     }
   }
 

@@ -1,0 +1,82 @@
+#!/bin/sh
+# What's reported, checked against a diary that the copies keep outside their folder.
+set -e
+. "$(dirname "$0")/helpers.sh"
+
+# A pass counts the runs exactly, and each has a fresh folder.
+student diarist <<'END'
+[ "$EXAMINER_COPY" != A ] || { pwd >> "$1"; mkdir used || exit; }
+checkpoint one
+END
+exercise 'copies 3' 'patience 30s' 'promise gone lock'
+examine 0 exercise diarist "$PWD/diary"
+says 'PASSED: tried 90 schedules'
+says 'no others'
+[ "$(wc -l < diary)" = 90 ]
+[ "$(sort -u diary | wc -l)" = 90 ]
+examine 0 --schedules 7 exercise diarist "$PWD/short-diary"
+says 'PASSED: tried 7 schedules'
+says 'There are more'
+[ "$(wc -l < short-diary)" = 7 ]
+
+student once <<'END'
+checkpoint one
+! mkdir "$1"
+END
+examine 3 exercise once "$PWD/has-failed"
+says UNSURE
+
+student crashing <<'END'
+printf 'bad \033[2J luck\n' >&2
+kill -SEGV $$
+END
+examine 1 exercise crashing
+says 'FAILED: copy A dies of SIGSEGV.'
+says 'bad �[2J luck'
+
+student endless <<'END'
+while :; do echo more >> log; checkpoint again; done
+END
+examine 3 exercise endless
+says 'still going after 1,000 turns'
+
+# A lock file that's tested and then made, and one that's made in a single step.
+exercise 'patience 30s' 'give-up 75' 'promise alone inside' 'promise gone lock'
+student two-steps <<'END'
+[ ! -e lock ] || exit 75
+checkpoint "saw no lock"
+echo "$EXAMINER_COPY" > lock
+checkpoint inside
+rm lock
+END
+examine 1 exercise two-steps
+says 'two copies are at "inside" at the same time'
+student one-step <<'END'
+(set -C; echo "$EXAMINER_COPY" > lock) || exit 75
+checkpoint inside
+rm lock
+END
+examine 0 exercise one-step
+
+echo 'echo "$FINISHED finished, $KILLED killed"; [ "$KILLED" = 0 ]' > check.sh
+exercise 'patience 30s' 'give-up 75' 'kills 1' 'promise check sh "$EXERCISE_FOLDER/check.sh"'
+examine 1 exercise one-step
+says '0 finished, 1 killed'
+
+# None of these is a verdict on the student's locking.
+exercise 'promise check no-such-command'
+examine 2 exercise one-step
+says "check can't run"
+exercise 'copies 99'
+examine 2 exercise one-step
+says 'line 1: expected a number of copies'
+exercise 'promise gone lock'
+examine 2 exercise missing
+examine 2 exercise check.sh
+says 'make it executable'
+examine 2 --replay "A C" exercise one-step
+student hasty <<'END'
+printf 'one\ntwo\n' >&7
+END
+examine 2 exercise hasty
+says 'without waiting for permission'
