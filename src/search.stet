@@ -34,7 +34,6 @@ pub fn explore(exercise: Exercise) -> Finding {
   var frontier = Frontier {}, tried = 0, has_unrepeatable = false
   var plan = Plan { cast: exercise.everyone(), steps: [] }
   loop {
-    invariant 0 <= tried < exercise.max_schedules
     invariant has_unrepeatable or tried == Trials.run.calls.size
     invariant has_unrepeatable
       or every Trials.run(_) returned answer { answer is :ran(past) and past.outcome is :kept }

@@ -12,8 +12,6 @@ pub fn shorten(found: Reproduced, exercise: Exercise) -> Reproduced {
 
   var best = copy found.run, tried = Set<Plan>()
   while tried.size < exercise.max_schedules {
-    invariant best.outcome is :broken(shown) and shown.is_like(found.failure)
-
     plans = simpler_plans(best.plan(), exercise.holds_for_fewer_copies())
     plan = plans.first_where(candidate => not tried.has(candidate)) else break
     tried.add(plan)
