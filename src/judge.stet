@@ -23,6 +23,8 @@ pub fn Failure.is_like(self, other: Failure) -> Bool {
 
 // The failures that can show after any turn.
 pub fn after_turn(promises: [Promise], statuses: [Status]) -> Failure? {
+  claim result is not some(:deadlocked | :stuck)
+
   if statuses.any(status => status is :exited(_) | :signaled(_)) { return :crashed }
   for promise in promises {
     :alone(names) = promise else continue

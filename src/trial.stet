@@ -143,6 +143,11 @@ fn notice_late_movers(edit stage: any Stage, edit state: Board) {
 }
 
 fn final_outcome(stage: any Stage, promises: [Promise], state: Board) -> Outcome {
+  // In a deadlock, the examiner is holding nobody back.
+  claim if succeeds and result is :broken(:deadlocked) {
+    not state.statuses.any(status => status is :paused(_) | :waiting(:circling(_), _))
+  }
+
   if judge.standstill(state.statuses, state.scene) is some(failure) { return :broken(failure) }
 
   ended = judge.tally(state.statuses)
