@@ -20,6 +20,9 @@
 - A waiting copy isn't offered a turn until something changes or nobody else can move. So a program
   that's slower than `patience` is tried in fewer orders.
 - The search goes on after a failure that doesn't repeat, and stops at a schedule that runs out of turns.
+- Two failures are the same if both are a deadlock, both are stuck, both are a crash with the same exit
+  code or signal, or both break the promise about the same file, checkpoints or command. Which copy
+  crashed, how a counter is wrong and what a check printed may differ.
 - A failing report's count leaves out the runs that repeated and shortened the failure.
 - Shortening tries at most `schedules` more schedules. It may leave out copies, unless the exercise
   has a `check`. If the short schedule doesn't fail again, the long one is shown.

@@ -4,7 +4,8 @@ import ./exercise { Positive, Promise }
 import ./scene { Contents, Scene }
 
 pub type Failure =
-  | crashed
+  | exited(code: Int)
+  | signaled(number: Int)
   | deadlocked
   | stuck
   | not_alone(checkpoints: List<Text>)
@@ -12,12 +13,28 @@ pub type Failure =
   | left_behind(file: Text)
   | check_failed(command: Text, output: Text)
 
-// Whether two failures break the same promise, whatever their details.
+// A failure without the two details that may differ when it shows again: the range that a counter
+// missed, which depends on how many copies ran, and what a check printed.
+pub spec fn essence(failure: Failure) -> Failure {
+  match failure {
+    :miscounted(file, _, _) => :miscounted(file, 0, 0)
+    :check_failed(command, _) => :check_failed(command, "")
+    else => failure
+  }
+}
+
+// Whether two failures count as the same one.
 pub fn Failure.is_like(self, other: Failure) -> Bool {
+  claim result == (essence(self) == essence(other))
+
+  // One crash never stands in for another, nor a slow copy for a deadlock.
+  claim if self is :exited(_) | :signaled(_) | :deadlocked | :stuck { result == (self == other) }
+
   match self {
     :miscounted(file, _, _) => other is :miscounted(same, _, _) and same == file
     :check_failed(command, _) => other is :check_failed(same, _) and same == command
-    :crashed | :deadlocked | :stuck | :not_alone(_) | :left_behind(_) => self == other
+    :exited(_) | :signaled(_) | :deadlocked | :stuck | :not_alone(_) | :left_behind(_) =>
+      self == other
   }
 }
 
@@ -25,7 +42,11 @@ pub fn Failure.is_like(self, other: Failure) -> Bool {
 pub fn after_turn(promises: [Promise], statuses: [Status]) -> Failure? {
   claim result is not some(:deadlocked | :stuck)
 
-  if statuses.any(status => status is :exited(_) | :signaled(_)) { return :crashed }
+  for status in statuses {
+    if status is :exited(code) { return :exited(code) }
+    if status is :signaled(number) { return :signaled(number) }
+  }
+
   for promise in promises {
     :alone(names) = promise else continue
     inside = statuses.count(status => status.checkpoint() is some(name) and names.has(name))

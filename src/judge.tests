@@ -20,8 +20,8 @@ test "two copies may not be inside together" {
   expect after_turn(promises, [:paused("read"), :paused("outside"), :killed]) is none
 }
 
-expect after_turn([], [:finished, :exited(1)]) == :crashed
-expect after_turn([], [:signaled(11), :unstarted]) == :crashed
+expect after_turn([], [:finished, :exited(1)]) == :exited(1)
+expect after_turn([], [:signaled(11), :unstarted]) == :signaled(11)
 
 test "a killed copy may or may not have counted" {
   found = each(8..18)
@@ -42,3 +42,6 @@ test "a counter is one whole number" {
 expect Failure.miscounted("n", 3, 3).is_like(:miscounted("n", 2, 2))
 expect not Failure.miscounted("n", 3, 3).is_like(:miscounted("m", 3, 3))
 expect not Failure.stuck.is_like(:deadlocked)
+expect not Failure.exited(1).is_like(:exited(2))
+expect not Failure.exited(11).is_like(:signaled(11))
+expect Failure.check_failed("cmp a b", "line 1").is_like(:check_failed("cmp a b", "line 2"))

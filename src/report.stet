@@ -66,7 +66,8 @@ fn explain_failure(again: Reproduced, tried: Str) -> Text {
 fn headline(failure: Failure, run: Run) -> Text {
   ending = run.turns.last() else panic("a run has a copy, and so a turn")
   match failure {
-    :crashed => "copy {letter(ending.step.who)} {story.describe(ending.status, ending.scene)}."
+    :exited(_) | :signaled(_) =>
+      "copy {letter(ending.step.who)} {story.describe(ending.status, ending.scene)}."
     :deadlocked => "deadlock. Every copy that's left is waiting for a lock that one of them holds."
     :stuck => "stuck. Every copy that's left was given time to go on, and none did."
     :not_alone(names) =>
@@ -83,7 +84,7 @@ fn headline(failure: Failure, run: Run) -> Text {
 
 fn evidence(failure: Failure, run: Run) -> Text {
   match failure {
-    :crashed => excerpt("The copy's output ended with:", run.last_output)
+    :exited(_) | :signaled(_) => excerpt("The copy's output ended with:", run.last_output)
     :check_failed(_, output) => excerpt("The check printed:", output)
     :deadlocked | :stuck | :not_alone(_) | :miscounted(_, _, _) | :left_behind(_) => ""
   }

@@ -44,6 +44,15 @@ test "failing by other steps isn't a repeat"
   expect replay(counting, schedule.parse("A B", 2)).verdict == :unsure(:unrepeatable)
 }
 
+test "nor is crashing with another code"
+    with Trials = ToyTrials {
+      program: [:exit_if(0, 1)],
+      odd_runs: [2],
+      odd_program: [:exit_if(0, 2)],
+    } {
+  expect replay(counting, schedule.parse("A", 2)).verdict == :unsure(:unrepeatable)
+}
+
 test "a program that strays isn't said to be covered"
     with Trials = ToyTrials {
       program: atomic_increment,

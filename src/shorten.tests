@@ -30,6 +30,12 @@ test "a kill comes as early as it can" {
   expect shortened(ToyTrials { program, exercise: three }, "A B A C A kill-A") == "A kill-A B B"
 }
 
+// Copy A would crash without B too, but with code 1.
+test "a crash isn't traded for a simpler one with another code" {
+  program: List<Op> = [:exit_if(1, 2), :read, :write, :checkpoint("written"), :exit_if(1, 1)]
+  expect shortened(ToyTrials { program }, "A B") == "A B"
+}
+
 test "every copy stays if the exercise has a check of its own" {
   checked = Exercise { ..three, promises: three.promises + [:check("true")] }
   expect shortened(ToyTrials { program: increment, exercise: checked }, "A B C").contains("C")

@@ -20,6 +20,7 @@ pub type Op =
   | unlock_all
   | mkdir(announces_retries: Bool)
   | rmdir
+  | exit_if(counter: Int, code: Int)
 
 data Process { at: Size = 0, value: Int = 0 }
 
@@ -71,6 +72,10 @@ pub Toy is Stage {
         }
         :mkdir(_) => @has_lock_folder = true
         :rmdir => @has_lock_folder = false
+        :exit_if(counter, code) => if @counter == counter {
+          @release(who)
+          return :exited(code)
+        }
       }
 
       @processes[who].at += 1

@@ -26,6 +26,14 @@ END
 examine 3 exercise once "$PWD/has-failed"
 says UNSURE
 
+# It crashes every time, but never twice in the same way.
+student fickle <<'END'
+echo >> "$1"
+exit "$(wc -l < "$1")"
+END
+examine 3 --replay A exercise fickle "$PWD/crashes"
+says 'came out differently'
+
 student crashing <<'END'
 printf 'bad \033[2J luck\n' >&2
 kill -SEGV $$
