@@ -12,6 +12,7 @@ pub type LockId = Int where 0 <= it <= 1
 
 pub type Op =
   | checkpoint(Text)
+  | checkpoint_of(CopyId, Text)  // The other copies skip it.
   | read
   | write
   // Every other copy has the two locks the other way around.
@@ -54,6 +55,10 @@ pub Toy is Stage {
     while @processes[who].at < @program.size {
       match @program[@processes[who].at] {
         :checkpoint(name) => {
+          @processes[who].at += 1
+          return :checkpoint(name)
+        }
+        :checkpoint_of(only, name) => if who == only {
           @processes[who].at += 1
           return :checkpoint(name)
         }

@@ -80,7 +80,7 @@ pub fn play(edit stage: any Stage, exercise: Exercise, plan: Plan) -> Run {
     step = plan.steps.get(position) else choices[0]
     position += 1
 
-    take_turn(edit stage, edit state, step, exercise.patience, timeout)
+    take_turn(edit stage, edit state, step, exercise, timeout)
     alternatives = choices.filter(choice => choice != step)
     turns.push(Turn { step, alternatives, status: state.statuses[step.who], scene: state.scene })
   }
@@ -93,7 +93,7 @@ fn take_turn(
   edit stage: any Stage,
   edit state: Board,
   step: Step,
-  patience: Duration,
+  exercise: Exercise,
   timeout: Duration,
 ) {
   proved require state.allows(step)
@@ -103,10 +103,10 @@ fn take_turn(
     stage.kill(who)
     state.record_kill(who, stage.look())
   } else if state.statuses[who] is :waiting(_, :last_chance) {
-    give_last_chance(edit stage, edit state, who, timeout)
+    give_last_chance(edit stage, edit state, who, exercise.promises, timeout)
   } else {
     contested = state.scene.locks.filter(lock => lock.holder != who).map(lock => lock.inode)
-    report = stage.advance(who, patience, contested)
+    report = stage.advance(who, exercise.patience, contested)
 
     // Left running, it would race the copy that frees its lock, and the run wouldn't repeat.
     if report is :blocked(_) | :silent { stage.freeze(who) }
@@ -116,7 +116,13 @@ fn take_turn(
 
 // Gives a waiting copy the time to give up or to break a stale lock. It isn't frozen afterward, so
 // that the kernel sees all the waiters together, and can refuse one with EDEADLK.
-fn give_last_chance(edit stage: any Stage, edit state: Board, who: CopyId, timeout: Duration) {
+fn give_last_chance(
+  edit stage: any Stage,
+  edit state: Board,
+  who: CopyId,
+  promises: [Promise],
+  timeout: Duration,
+) {
   deadline = Clock.monotonic() + timeout
   loop {
     report = stage.advance(who, timeout, [])
@@ -124,6 +130,9 @@ fn give_last_chance(edit stage: any Stage, edit state: Board, who: CopyId, timeo
     if state.statuses[who] is not :waiting(:circling(_), _) or Clock.monotonic() >= deadline {
       break
     }
+
+    // Its circle may lead through a checkpoint at which it has to be alone.
+    if judge.after_turn(promises, state.statuses) is not none { return }
   }
 
   state.set_retry(who, :spent)

@@ -34,6 +34,15 @@ test "promises about the end are checked" {
   expect toy.play([], checked, "").outcome == :broken(:check_failed("false", "no"))
 }
 
+// Both copies are going in circles, so A passes several checkpoints in one turn while B is inside.
+test "a copy is seen inside even in the middle of its last chance" {
+  lap: List<Op> = [:checkpoint_of(0, "outside"), :checkpoint("inside")]
+  exercise = Exercise { timeout: 1m, promises: [:alone(["inside"])] }
+  run = toy.play(lap + lap, exercise, "A A A B B A")
+  expect run.outcome == :broken(:not_alone(["inside"]))
+  expect schedule.format(run.steps()) == "A A A B B A"
+}
+
 type OneOfThree = Int where 0 <= it < 3
 
 fn outcome_of(program: [Op], max_kills: Size, steps: [(OneOfThree, schedule.Action)]) -> Outcome {

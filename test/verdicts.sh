@@ -59,6 +59,15 @@ rm lock
 END
 examine 1 exercise two-steps
 says 'two copies are at "inside" at the same time'
+# A comes round to "inside" again during its last chance, while B is held there.
+student laps <<'END'
+for _ in 1 2; do
+  [ "$EXAMINER_COPY" = B ] || checkpoint outside
+  checkpoint inside
+done
+END
+examine 1 --replay "A A A B B A" exercise laps
+says 'two copies are at "inside" at the same time'
 student one-step <<'END'
 (set -C; echo "$EXAMINER_COPY" > lock) || exit 75
 checkpoint inside
