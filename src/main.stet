@@ -3,6 +3,7 @@ import io
 import sockets
 import system
 import tasks
+import unix { SignalKind }
 import ./bench { Setup }
 import ./exercise
 import ./report
@@ -31,10 +32,25 @@ Options is cli.Cli {
   arguments as "ARGUMENT"
 }
 
+// A signal that ended the examiner at once would leave a scratch folder behind. So it catches the
+// requests to stop, and every other signal that ends a program and can be caught.
+const stop_requests: List<SignalKind> = [:int, :term, :hup, :quit, :xcpu]
+
+const other_fatal_signals: List<SignalKind> = SignalKind.all.filter(
+  signal => signal.can_be_received
+    and not stop_requests.has(signal)
+    and signal is not :winch | :chld | :cont | :tstp
+)
+
 fn main() -> u8 {
   options = cli.read<Options>("examiner") catch e { return cli.report(e) }
-  (code, received) = sockets.until_signal([:int, :term, :hup], 10s, () => run(options))
-  if received is some(signal) { Signals.exit_with_signal(signal) }
+  ((code, other), request) = sockets.until_signal(stop_requests, 10s, () => {
+    sockets.receive_signals(other_fatal_signals, signals => {
+      tasks.race(() => run(options), () => signals.next())
+    })
+  })
+
+  if (request else other) is some(signal) { Signals.exit_with_signal(signal) }
   code
 }
 

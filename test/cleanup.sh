@@ -32,6 +32,13 @@ exercise 'patience 30s' 'promise alone inside'
 examine 1 exercise untidy "$PWD/pids"
 are_all_gone
 
+# The signals that the examiner catches still reach a copy.
+student alarmed <<'END'
+kill -ALRM $$
+END
+examine 1 exercise alarmed
+says 'dies of SIGALRM'
+
 # Copy A is frozen, and copy B is running, when the signal comes.
 student sleepy <<'END'
 sleep 60 &
@@ -40,13 +47,15 @@ wait
 END
 have_both_started() { [ "$(wc -l < pids)" = 2 ]; }
 exercise 'timeout 60s' 'promise gone lock'
-for signal in TERM KILL; do
+ulimit -c 0
+for signal in TERM INT HUP QUIT XCPU USR1 ALRM RTMIN KILL; do
   : > pids
-  "$PROGRAM" exercise sleepy "$PWD/pids" > out 2>&1 &
+  # A shell starts a background job with some signals ignored.
+  env --default-signal "$PROGRAM" exercise sleepy "$PWD/pids" > out 2>&1 &
   examiner=$!
   eventually have_both_started
   kill -$signal $examiner
   if wait $examiner; then fail "an interrupted examination passed"; fi
   eventually are_all_gone
-  [ $signal = KILL ] || [ -z "$(ls -A scratch)" ] || fail "a scratch folder was left"
+  [ $signal = KILL ] || [ -z "$(ls -A scratch)" ] || fail "SIG$signal left a scratch folder"
 done
