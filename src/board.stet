@@ -38,10 +38,34 @@ pub type Status =
 
 // The checkpoint at which the copy is waiting for permission.
 pub fn Status.checkpoint(self) -> Str? {
+  claim if self is :paused(name) | :waiting(:circling(name), _) {
+    result == name
+  } else {
+    result is none
+  }
+
   match self {
     :paused(name) | :waiting(:circling(name), _) => name
     else => none
   }
+}
+
+// Whether a status says what the copy reported.
+pub spec fn Status.tells(self, report: Report, give_up_code: u8?) -> Bool {
+  match report {
+    :checkpoint(name) => self is :paused(at) | :waiting(:circling(at), _) and at == name
+    :blocked(inode) => self is :waiting(:lock(wanted), _) and wanted == inode
+    :silent => self is :waiting(:silent, _)
+    :exited(0) => self is :finished
+    :exited(code) => self == :exited(code)
+      or (self is :gave_up and give_up_code is some(allowed) and allowed == code)
+    :signaled(number) => self == :signaled(number)
+  }
+}
+
+// Where a copy stands, apart from when it's next tried.
+pub spec fn Status.place(self) -> Status {
+  if self is :waiting(wait, _) { :waiting(wait, :due) } else { self }
 }
 
 type Statuses = List<Status> where it.size <= 26
@@ -51,15 +75,31 @@ pub type Board {
   pub readonly statuses: Statuses,
   pub readonly scene: Scene,
   pub readonly max_kills: Size,
-  give_up_code: u8?,
+  pub readonly give_up_code: u8?,
   // Where each copy has been since another last changed anything.
   visits: List<Visit> = [],
   latest: CopyId = 0,
   streak: Size = 0,
 }
 
+// Whether the rules are the same as before, and every copy but `who` stands where it did.
+pub spec fn Board.has_moved_only(self, who: CopyId, before: Board) -> Bool {
+  @max_kills == before.max_kills
+    and @give_up_code == before.give_up_code
+    and @statuses.size == before.statuses.size
+    and every other in 0..@statuses.size {
+      other == who or @statuses[other].place() == before.statuses[other].place()
+    }
+}
+
 // Only the copies in `cast` take part.
 pub fn Board.new(exercise: Exercise, cast: [CopyId], take scene: Scene) -> Board {
+  claim result.max_kills == exercise.max_kills and result.give_up_code == exercise.give_up_code
+  claim result.statuses.size == exercise.copies
+  claim every who, status in result.statuses {
+    if cast.has(who) { status is :unstarted } else { status is :absent }
+  }
+
   var statuses = List<Status>()
   for who in 0..exercise.copies {
     statuses.push(if cast.has(who) { :unstarted } else { :absent })
@@ -102,12 +142,31 @@ pub fn Board.allows(self, step: Step) -> Bool {
 pub fn Board.choices(self) -> List<Step> {
   claim every step in result { @allows(step) }
 
+  // A run never stops while a copy has a turn to come.
+  claim if result.is_empty() {
+    every status in @statuses {
+      status is not :unstarted | :paused(_) | :waiting(_, :due | :last_chance)
+    }
+  }
+
   first = if @streak < max_streak { @latest } else { @latest + 1 }
   var steps = List<Step>()
-  for action in schedule.Action.all {
+  for at, action in schedule.Action.all {
+    invariant if at > 0 {
+      every who in 0..@statuses.size { steps.has(Step { who }) }
+    }
+
     for offset in 0..@statuses.size {
+      invariant every who in 0..@statuses.size {
+        if at > 0 or (who - first).floor_mod(@statuses.size) < offset { steps.has(Step { who }) }
+      }
+
       steps.push(Step { who: (first + offset) % @statuses.size, action })
     }
+  }
+
+  prove if @statuses.any(status => status.priority() > 0) {
+    any who in 0..@statuses.size { @allows(Step { who }) }
   }
 
   steps.filter(step => @allows(step))
@@ -115,6 +174,22 @@ pub fn Board.choices(self) -> List<Step> {
 
 // Records a turn, and the scene that it left.
 pub fn Board.record(edit self, who: CopyId, report: Report, scene: Scene) {
+  claim @statuses[who].tells(report, @give_up_code) and identical(@scene, scene)
+  claim @has_moved_only(who, old self)
+
+  // The first copy to start can't get out of its work by giving up.
+  claim if @statuses[who] is :gave_up {
+    any other in 0..@statuses.size {
+      other != who and (old @statuses)[other] is not :absent | :unstarted
+    }
+  }
+
+  // A copy that announces a checkpoint is on record as held there, until its own next turn.
+  claim if report is :checkpoint(name) { @statuses[who].checkpoint() == name }
+  claim every other in 0..@statuses.size {
+    other == who or @statuses[other].checkpoint() == (old @statuses)[other].checkpoint()
+  }
+
   if @statuses[who].checkpoint() is some(checkpoint) {
     @visits.push_unique(Visit { who, checkpoint, scene: @scene })
   }
@@ -135,11 +210,17 @@ pub fn Board.record(edit self, who: CopyId, report: Report, scene: Scene) {
 }
 
 pub fn Board.record_kill(edit self, who: CopyId, scene: Scene) {
+  claim @statuses[who] is :killed and identical(@scene, scene)
+  claim @has_moved_only(who, old self)
+
   @end_turn(who, :killed, scene, has_ended: true)
 }
 
 // Has no effect on a copy that isn't waiting.
 pub fn Board.set_retry(edit self, who: CopyId, retry: Retry) {
+  claim @has_moved_only(who, old self) and identical(@scene, old @scene)
+  claim @statuses[who].place() == (old @statuses)[who].place()
+
   if @statuses[who] is :waiting(wait, _) { @statuses[who] = :waiting(wait, retry) }
 }
 
