@@ -9,7 +9,7 @@ import ./process { Running }
 import ./scene { Lock, Scene }
 import ./schedule { CopyId }
 import ./survey
-import ./trial { Plan, Run, Stage, Trouble }
+import ./trial { Plan, Run, Stage, Standing, Trouble }
 import ./trials { Trials }
 
 // `words` is the student's command. Its program, like `exercise_folder`, works from any folder.
@@ -63,6 +63,10 @@ fn Bench.started(self, who: CopyId) -> edit Running {
 }
 
 Bench is Stage {
+  spec fn standing(self, who: CopyId) -> Standing {
+    if @copies.get(who) is some(running) { running.standing() } else { :loose }
+  }
+
   fn advance(edit self, who: CopyId, limit: Duration, contested: [Int]) -> Report {
     if not @copies.has(who) { @copies[who] = Running.start(@setup.words, @folder, who) }
     @started(who).resume()

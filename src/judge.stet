@@ -64,7 +64,17 @@ pub fn standstill(statuses: [Status], scene: Scene) -> Failure? {
     result is not some(:deadlocked)
   }
 
-  // Nor deadlocked or stuck while any copy has a turn to come.
+  // In a deadlock, each copy that's left has had its last chance, and waits for a copy's lock.
+  claim (result is some(:deadlocked))
+    == (statuses.any(status => status is :waiting(_, _)) and every status in statuses {
+      if status is :waiting(:lock(inode), :spent) {
+        scene.locks.any(lock => lock.inode == inode)
+      } else {
+        status is not :unstarted | :paused(_) | :waiting(_, _)
+      }
+    })
+
+  // Nobody is called deadlocked or stuck while any copy has a turn to come.
   claim if statuses.any(
     status => status is :unstarted | :paused(_) | :waiting(_, :due | :last_chance)
   ) {

@@ -6,7 +6,7 @@ import unix
 import ./board { Report }
 import ./procfs
 import ./schedule { CopyId, letter }
-import ./trial { Trouble }
+import ./trial { Standing, Trouble }
 
 // A copy announces on this descriptor, and reads its permission from the next. A plain shell can
 // name only those up to 9, and students use 3 and 9 for their own locks.
@@ -31,6 +31,10 @@ pub type Running {
   is_at_checkpoint: Bool = false,
   is_frozen: Bool = false,
   ending: Report? = none,
+}
+
+pub spec fn Running.standing(self) -> Standing {
+  if @is_at_checkpoint { :held } else if @ending is some(report) { :ended(report) } else { :loose }
 }
 
 // Both ends stay open here, so a pipe never ends or breaks, whatever the copy closes.
@@ -150,6 +154,7 @@ fn Running.await_end(edit self) {
 
 // Returns once the copy and all that it started are gone, and so are their kernel locks.
 pub fn Running.kill(edit self) {
+  @is_at_checkpoint = false
   if @ending is not none { return }
   @signal_all(:kill)
   @await_end()

@@ -5,7 +5,7 @@ import ./exercise { Exercise }
 import ./judge { Tally }
 import ./scene { Lock, Scene }
 import ./schedule { CopyId }
-import ./trial { Plan, Run, Stage }
+import ./trial { Plan, Run, Stage, Standing }
 import ./trials { Trials }
 
 pub type LockId = Int where 0 <= it <= 1
@@ -50,6 +50,9 @@ fn Toy.wanted(self, who: CopyId) -> LockId? {
 }
 
 pub Toy is Stage {
+  // Only proofs ask for this, and none is about the toy.
+  spec fn standing(self, _who: CopyId) -> Standing { :loose }
+
   fn advance(edit self, who: CopyId, _limit: Duration, _contested: [Int]) -> Report {
     _ = tasks.sleep(1s)
     while @processes[who].at < @program.size {

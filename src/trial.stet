@@ -9,19 +9,59 @@ import ./schedule { CopyId, Step }
 // The examiner itself can't go on. This says nothing of the student's locking.
 pub data Trouble { message: Text }
 
+// What a stage itself knows of a copy. The claims compare the board with this.
+pub type Standing =
+  | held  // It has announced a checkpoint, and hasn't been given permission to go on.
+  | ended(Report)
+  | loose  // It hasn't started, or it's between checkpoints.
+
+// Unless it's given a turn, all that can happen to a copy is that a loose one is seen to end.
+pub spec fn Standing.follows(self, before: Standing) -> Bool {
+  self == before or (before is :loose and self is :ended(_))
+}
+
 // The copies of one run, and the folder that they share.
 pub trait Stage {
+  spec standing(self, who: CopyId) -> Standing
+
   // Lets a copy run until it reaches a checkpoint or ends, or for `limit`. It returns early if the
   // copy blocks on one of the `contested` inodes.
   advance(edit self, who: CopyId, limit: Duration, contested: [Int]) -> Report
     fails Trouble | io.Error
+    claim if succeeds {
+      match result {
+        :checkpoint(_) => @standing(who) is :held
+        :exited(_) | :signaled(_) => @standing(who) == :ended(result)
+        :blocked(_) | :silent => @standing(who) is not :held
+      }
+    }
+    claim if succeeds {
+      every other: CopyId {
+        other == who or @standing(other) == (old self).standing(other)
+      }
+    }
 
   // Stops a copy between checkpoints, until its next `advance`.
   freeze(edit self, who: CopyId) fails Trouble | io.Error
+    claim if succeeds {
+      every other: CopyId { @standing(other).follows((old self).standing(other)) }
+    }
 
   // What a copy that was left running has done so far. Its next `advance` still reports that.
   peek(edit self, who: CopyId) -> Report fails Trouble | io.Error
+    claim if succeeds {
+      every other: CopyId { @standing(other).follows((old self).standing(other)) }
+    }
+
   kill(edit self, who: CopyId) fails Trouble | io.Error
+    proved require @standing(who) is :held
+    claim if succeeds { @standing(who) is :ended(_) }
+    claim if succeeds {
+      every other: CopyId {
+        other == who or @standing(other) == (old self).standing(other)
+      }
+    }
+
   look(self) -> Scene fails Trouble | io.Error
 
   // The end of what a copy has printed.
@@ -57,12 +97,39 @@ pub fn Run.steps(self) -> List<Step> { @turns.map(turn => turn.step) }
 // The plan that repeats this run.
 pub fn Run.plan(self) -> Plan { Plan { cast: @cast, steps: @steps() } }
 
+// Whether the board has the same copies at checkpoints as the stage, and knows only real endings.
+spec fn agree(stage: any Stage, state: Board) -> Bool {
+  every who: CopyId {
+    match state.statuses.get(who) else :absent {
+      :paused(_) | :waiting(:circling(_), _) => stage.standing(who) is :held
+      :absent | :unstarted | :waiting(_, _) => stage.standing(who) is not :held
+      :killed => stage.standing(who) is :ended(_)
+      :finished | :gave_up | :exited(_) | :signaled(_) => stage.standing(who) is :ended(report)
+        and state.statuses[who].tells(report, state.give_up_code)
+    }
+  }
+}
+
 pub fn play(edit stage: any Stage, exercise: Exercise, plan: Plan) -> Run {
+  proved require every who: CopyId { stage.standing(who) is :loose }
+
+  // When a run is called a deadlock, no copy is waiting for the examiner's permission.
+  claim if succeeds and result.outcome is :broken(:deadlocked) {
+    every who: CopyId { stage.standing(who) is not :held }
+  }
+
+  // Nor is a run judged without a look at whether a waiting copy has moved since the last turn.
+  claim before final_outcome(_, _, _) {
+    after take_turn(_, _, _, _, _) returned _ { notice_late_movers returned _ }
+  }
+
   timeout = if plan.is_draft { exercise.timeout / 10 } else { exercise.timeout }
   opening = stage.look()
   var state = Board(exercise, plan.cast, opening), turns = List<Turn>(), position = 0
   var outcome: Outcome = :out_of_turns
   loop {
+    invariant agree(stage, state)
+
     if judge.after_turn(exercise.promises, state.statuses) is some(failure) {
       outcome = :broken(failure)
       break
@@ -96,7 +163,8 @@ fn take_turn(
   exercise: Exercise,
   timeout: Duration,
 ) {
-  proved require state.allows(step)
+  proved require state.allows(step) and agree(stage, state)
+  claim if succeeds { agree(stage, state) }
 
   who = step.who
   if step.action is :kill {
@@ -123,8 +191,13 @@ fn give_last_chance(
   promises: [Promise],
   timeout: Duration,
 ) {
+  proved require agree(stage, state)
+  claim if succeeds { agree(stage, state) }
+
   deadline = Clock.monotonic() + timeout
   loop {
+    invariant agree(stage, state)
+
     report = stage.advance(who, timeout, [])
     state.record(who, report, stage.look())
     if state.statuses[who] is not :waiting(:circling(_), _) or Clock.monotonic() >= deadline {
@@ -140,7 +213,12 @@ fn give_last_chance(
 
 // A copy may have moved during another's last chance, and now be paused with the lock in its hands.
 fn notice_late_movers(edit stage: any Stage, edit state: Board) {
+  proved require agree(stage, state)
+  claim if succeeds { agree(stage, state) }
+
   for who in 0..state.statuses.size {
+    invariant agree(stage, state)
+
     has_moved = match state.statuses[who] {
       :waiting(:lock(inode), _) => stage.peek(who) != :blocked(inode)
       :waiting(:silent, _) => stage.peek(who) is not :silent
