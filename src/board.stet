@@ -82,20 +82,25 @@ pub type Board {
   streak: Size = 0,
 }
 
-// Whether the rules are the same as before, and every copy but `who` stands where it did.
-pub spec fn Board.has_moved_only(self, who: CopyId, before: Board) -> Bool {
+pub spec fn Board.finished(self) -> Int { @statuses.count(status => status is :finished) }
+
+pub spec fn Board.killed(self) -> Int { @statuses.count(status => status is :killed) }
+
+// Whether the rules are the same as before, and every copy but `who`, if any, stands where it did.
+pub spec fn Board.has_moved_only(self, who: CopyId?, before: Board) -> Bool {
   @max_kills == before.max_kills
     and @give_up_code == before.give_up_code
     and @statuses.size == before.statuses.size
     and every other in 0..@statuses.size {
-      other == who or @statuses[other].place() == before.statuses[other].place()
+      (who is some(mover) and other == mover)
+        or @statuses[other].place() == before.statuses[other].place()
     }
 }
 
 // Only the copies in `cast` take part.
 pub fn Board.new(exercise: Exercise, cast: [CopyId], take scene: Scene) -> Board {
   claim result.max_kills == exercise.max_kills and result.give_up_code == exercise.give_up_code
-  claim result.statuses.size == exercise.copies
+  claim result.statuses.size == exercise.copies and identical(result.scene, scene)
   claim every who, status in result.statuses {
     if cast.has(who) { status is :unstarted } else { status is :absent }
   }
@@ -218,8 +223,7 @@ pub fn Board.record_kill(edit self, who: CopyId, scene: Scene) {
 
 // Has no effect on a copy that isn't waiting.
 pub fn Board.set_retry(edit self, who: CopyId, retry: Retry) {
-  claim @has_moved_only(who, old self) and identical(@scene, old @scene)
-  claim @statuses[who].place() == (old @statuses)[who].place()
+  claim @has_moved_only(none, old self) and identical(@scene, old @scene)
 
   if @statuses[who] is :waiting(wait, _) { @statuses[who] = :waiting(wait, retry) }
 }

@@ -38,9 +38,30 @@ pub fn Failure.is_like(self, other: Failure) -> Bool {
   }
 }
 
+// Whether each `alone` promise has at most one copy at its checkpoints.
+pub spec fn are_alone(promises: [Promise], statuses: [Status]) -> Bool {
+  every promise in promises {
+    if promise is :alone(names) {
+      statuses.count(
+        status => status is :paused(name) | :waiting(:circling(name), _) and names.has(name)
+      ) <= 1
+    }
+  }
+}
+
 // The failures that can show after any turn.
 pub fn after_turn(promises: [Promise], statuses: [Status]) -> Failure? {
-  claim result is not some(:deadlocked | :stuck)
+  claim (result is none)
+    == (are_alone(promises, statuses)
+      and every status in statuses { status is not :exited(_) | :signaled(_) })
+  claim match result {
+    none => true
+    some(:exited(code)) => statuses.has(:exited(code))
+    some(:signaled(number)) => statuses.has(:signaled(number))
+    some(:not_alone(names)) =>
+      promises.has(:alone(names)) and not are_alone([:alone(names)], statuses)
+    else => false
+  }
 
   for status in statuses {
     if status is :exited(code) { return :exited(code) }
@@ -59,6 +80,8 @@ pub fn after_turn(promises: [Promise], statuses: [Status]) -> Failure? {
 // A deadlock is only what the kernel shows to be one. Any other wait that outlasts its last chance
 // is called stuck, since the copy may just be slow, or be waiting for something outside.
 pub fn standstill(statuses: [Status], scene: Scene) -> Failure? {
+  claim result is none | some(:deadlocked | :stuck)
+
   // Nobody is called deadlocked while the examiner holds any copy at a checkpoint.
   claim if statuses.any(status => status is :paused(_) | :waiting(:circling(_), _)) {
     result is not some(:deadlocked)

@@ -110,8 +110,40 @@ spec fn agree(stage: any Stage, state: Board) -> Bool {
   }
 }
 
+// Whether a promise about the end holds of the folder, after so many copies finished or were
+// killed.
+spec fn is_met(promise: Promise, scene: Scene, finished: Int, killed: Int) -> Bool {
+  match promise {
+    :count(file, start, per_copy) => scene.files.get(file) is some(:whole(bytes))
+      and bytes.trim().to_int() is some(number)
+      and finished * per_copy <= number - start <= (finished + killed) * per_copy
+    :gone(file) => not scene.files.has(file)
+    :check(command) => any run_check(_, asked, ended) returned none {
+      asked == command and ended.finished == finished and ended.killed == killed
+    }
+    :alone(_) => true
+  }
+}
+
+spec fn is_proper(ending: Report, give_up_code: u8?) -> Bool {
+  ending is :exited(code) and (code == 0 or (give_up_code is some(allowed) and code == allowed))
+}
+
+spec fn finishes_in(turns: [Turn]) -> Int { turns.count(turn => turn.status is :finished) }
+
+spec fn kills_in(turns: [Turn]) -> Int { turns.count(turn => turn.step.action is :kill) }
+
+spec fn is_killed_in(turns: [Turn], who: CopyId) -> Bool {
+  turns.any(turn => turn.step.who == who and turn.step.action is :kill)
+}
+
+spec fn scene_after(opening: Scene, turns: [Turn]) -> Scene {
+  if turns.is_empty() { opening } else { turns[turns.size - 1].scene }
+}
+
 pub fn play(edit stage: any Stage, exercise: Exercise, plan: Plan) -> Run {
   proved require every who: CopyId { stage.standing(who) is :loose }
+  claim if succeeds { kills_in(result.turns) <= exercise.max_kills }
 
   // When a run is called a deadlock, no copy is waiting for the examiner's permission.
   claim if succeeds and result.outcome is :broken(:deadlocked) {
@@ -123,12 +155,46 @@ pub fn play(edit stage: any Stage, exercise: Exercise, plan: Plan) -> Run {
     after take_turn(_, _, _, _, _) returned _ { notice_late_movers returned _ }
   }
 
+  // A run is kept only if every copy has ended, and none has crashed.
+  claim if succeeds and result.outcome is :kept {
+    every who in 0..exercise.copies {
+      if plan.cast.has(who) {
+        stage.standing(who) is :ended(ending)
+          and (is_proper(ending, exercise.give_up_code) or is_killed_in(result.turns, who))
+      }
+    }
+  }
+
+  // And only if each promise about the end was looked at, and held.
+  claim if succeeds and result.outcome is :kept {
+    scene = scene_after(result.opening, result.turns)
+    every promise in exercise.promises {
+      is_met(promise, scene, finishes_in(result.turns), kills_in(result.turns))
+    }
+  }
+
+  // No run goes on once two copies are inside together, so that has never happened in a kept one.
+  claim before Board.record(board, _, _, _) { judge.are_alone(exercise.promises, board.statuses) }
+  claim before Board.record_kill(board, _, _) { judge.are_alone(exercise.promises, board.statuses) }
+
   timeout = if plan.is_draft { exercise.timeout / 10 } else { exercise.timeout }
   opening = stage.look()
   var state = Board(exercise, plan.cast, opening), turns = List<Turn>(), position = 0
   var outcome: Outcome = :out_of_turns
   loop {
     invariant agree(stage, state)
+    invariant state.max_kills == exercise.max_kills and state.give_up_code == exercise.give_up_code
+    invariant state.statuses.size == exercise.copies
+    invariant identical(state.scene, scene_after(opening, turns))
+    invariant state.finished() == finishes_in(turns)
+    invariant state.killed() == kills_in(turns) <= exercise.max_kills
+    invariant every who, status in state.statuses {
+      if status is :absent { not plan.cast.has(who) }
+    }
+
+    invariant every who, status in state.statuses {
+      if status is :killed { is_killed_in(turns, who) }
+    }
 
     if judge.after_turn(exercise.promises, state.statuses) is some(failure) {
       outcome = :broken(failure)
@@ -164,7 +230,20 @@ fn take_turn(
   timeout: Duration,
 ) {
   proved require state.allows(step) and agree(stage, state)
-  claim if succeeds { agree(stage, state) }
+  claim if succeeds {
+    agree(stage, state) and state.has_moved_only(step.who, old state)
+  }
+
+  claim if succeeds {
+    state.statuses[step.who] is not :absent
+      and (state.statuses[step.who] is :killed) == (step.action is :kill)
+  }
+
+  claim if succeeds {
+    state.finished()
+        == (old state).finished() + (if state.statuses[step.who] is :finished { 1 } else { 0 })
+      and state.killed() == (old state).killed() + (if step.action is :kill { 1 } else { 0 })
+  }
 
   who = step.who
   if step.action is :kill {
@@ -192,11 +271,12 @@ fn give_last_chance(
   timeout: Duration,
 ) {
   proved require agree(stage, state)
-  claim if succeeds { agree(stage, state) }
+  claim if succeeds { agree(stage, state) and state.has_moved_only(who, old state) }
+  claim if succeeds { state.statuses[who] is not :absent | :killed }
 
   deadline = Clock.monotonic() + timeout
   loop {
-    invariant agree(stage, state)
+    invariant agree(stage, state) and state.has_moved_only(who, old state)
 
     report = stage.advance(who, timeout, [])
     state.record(who, report, stage.look())
@@ -214,10 +294,17 @@ fn give_last_chance(
 // A copy may have moved during another's last chance, and now be paused with the lock in its hands.
 fn notice_late_movers(edit stage: any Stage, edit state: Board) {
   proved require agree(stage, state)
-  claim if succeeds { agree(stage, state) }
+  claim if succeeds {
+    agree(stage, state) and state.has_moved_only(none, old state)
+  }
+
+  claim state.finished() == (old state).finished() and state.killed() == (old state).killed()
+  claim identical(state.scene, old state.scene)
 
   for who in 0..state.statuses.size {
-    invariant agree(stage, state)
+    invariant agree(stage, state) and state.has_moved_only(none, old state)
+    invariant state.finished() == (old state).finished() and state.killed() == (old state).killed()
+    invariant identical(state.scene, old state.scene)
 
     has_moved = match state.statuses[who] {
       :waiting(:lock(inode), _) => stage.peek(who) != :blocked(inode)
@@ -235,6 +322,29 @@ fn final_outcome(stage: any Stage, promises: [Promise], state: Board) -> Outcome
     not state.statuses.any(status => status is :paused(_) | :waiting(:circling(_), _))
   }
 
+  claim if succeeds and result is :kept {
+    judge.standstill(state.statuses, state.scene) is none and every promise in promises {
+      is_met(promise, state.scene, state.finished(), state.killed())
+    }
+  }
+
+  // Nobody is blamed for a promise that was met, or that wasn't made.
+  claim if succeeds {
+    match result {
+      :broken(:miscounted(file, _, _)) => any promise in promises {
+        promise is :count(counted, _, _)
+          and counted == file
+          and not is_met(promise, state.scene, state.finished(), state.killed())
+      }
+      :broken(:left_behind(file)) => promises.has(:gone(file)) and state.scene.files.has(file)
+      :broken(:check_failed(command, output)) =>
+        promises.has(:check(command)) and run_check(command: command) returned some(output)
+      :broken(failure) => judge.standstill(state.statuses, state.scene) == failure
+      :kept => true
+      :out_of_turns => false
+    }
+  }
+
   if judge.standstill(state.statuses, state.scene) is some(failure) { return :broken(failure) }
 
   ended = judge.tally(state.statuses)
@@ -244,7 +354,7 @@ fn final_outcome(stage: any Stage, promises: [Promise], state: Board) -> Outcome
         judge.count(file, judge.number_in(state.scene, file), start, per_copy, ended)
       :gone(file) => if state.scene.files.has(file) { :left_behind(file) } else { none }
       :check(command) =>
-        stage.check(command, ended).map(output => Failure.check_failed(command, output))
+        run_check(stage, command, ended).map(output => Failure.check_failed(command, output))
       :alone(_) => none
     }
 
@@ -253,3 +363,6 @@ fn final_outcome(stage: any Stage, promises: [Promise], state: Board) -> Outcome
 
   :kept
 }
+
+// A claim can ask about a function's calls, but not about those of a trait's member.
+fn run_check(stage: any Stage, command: Str, ended: Tally) -> Text? { stage.check(command, ended) }
