@@ -17,6 +17,15 @@ pub data Setup { exercise: Exercise, exercise_folder: Text, words: List<Text> }
 
 pub Setup is Trials {
   fn run(self, plan: Plan) -> Trials.run {
+    // Each answer is that of a run that was played for it, by this exercise's rules.
+    claim if result is :ran(answer) {
+      trial.play.calls.size == 1
+        and last trial.play<Bench>(_, rules, played) returned run
+        and identical(rules, @exercise)
+        and played == plan
+        and identical(run, answer)
+    }
+
     run = with_scratch_folder(folder => @play_in(folder, plan)) catch e {
       return match e {
         Trouble(trouble) => :trouble(trouble)

@@ -68,7 +68,21 @@ fn run(options: Options) -> u8 {
   }
 }
 
+spec fn was_found(finding: search.Finding) -> Bool {
+  (any search.explore(_) returned found { identical(found, finding) })
+    or any search.replay(_, _) returned found { identical(found, finding) }
+}
+
 fn examine(options: Options) -> u8 {
+  // What's printed, and the exit code, are those of the search's own finding.
+  claim search.explore.calls.size + search.replay.calls.size <= 1
+  claim before report.write(finding, _) { was_found(finding) }
+  claim if succeeds {
+    last report.write(finding, _) returned text
+      and io.printed() == text.bytes
+      and result == report.exit_code(finding)
+  }
+
   setup = prepare(options)
   finding = with Trials = setup {
     match options.replay {

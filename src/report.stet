@@ -8,6 +8,9 @@ import ./trial { Run }
 import ./trials { Reproduced }
 
 pub fn exit_code(finding: Finding) -> u8 {
+  claim (result == 0) == (finding.verdict is :passed(_))
+  claim (result == 1) == (finding.verdict is :failed(_))
+
   match finding.verdict {
     :passed(_) => 0
     :failed(_) => 1
@@ -16,6 +19,14 @@ pub fn exit_code(finding: Finding) -> u8 {
 }
 
 pub fn write(finding: Finding, exercise: Exercise) -> Text {
+  claim result.starts_with("PASSED") == (finding.verdict is :passed(_))
+  claim result.starts_with("FAILED") == (finding.verdict is :failed(_))
+  claim if finding.verdict is :passed(_) {
+    ("PASSED: tried ".bytes + decimal_with_commas(finding.tried) + " schedule".bytes).is_prefix_of(
+      result.bytes
+    )
+  }
+
   tried = finding.tried.with_noun("schedule", "schedules")
   match finding.verdict {
     :passed(coverage) =>

@@ -22,6 +22,10 @@ pub type Verdict = passed(Coverage) | failed(Reproduced) | unsure(Doubt)
 // `tried` leaves out the runs that only repeat or shorten a failure.
 pub data Finding { verdict: Verdict, tried: Int }
 
+spec fn is_in_full(plan: Plan, exercise: Exercise) -> Bool {
+  not plan.is_draft and every who in 0..exercise.copies { plan.cast.has(who) }
+}
+
 pub fn explore(exercise: Exercise) -> Finding {
   claim if succeeds { 1 <= result.tried <= exercise.max_schedules }
 
@@ -31,12 +35,20 @@ pub fn explore(exercise: Exercise) -> Finding {
       and every Trials.run(_) returned answer { answer is :ran(run) and run.outcome is :kept }
   }
 
+  // None of them was a draft, or left a copy out.
+  claim if succeeds and result.verdict is :passed(_) {
+    every Trials.run(asked) returned _ { is_in_full(asked, exercise) }
+  }
+
   var frontier = Frontier {}, tried = 0, has_unrepeatable = false
   var plan = Plan { cast: exercise.everyone(), steps: [] }
   loop {
     invariant has_unrepeatable or tried == Trials.run.calls.size
     invariant has_unrepeatable
       or every Trials.run(_) returned answer { answer is :ran(past) and past.outcome is :kept }
+    invariant has_unrepeatable or every Trials.run(asked) returned _ { is_in_full(asked, exercise) }
+    invariant is_in_full(plan, exercise)
+      and every queued in frontier.plans { is_in_full(queued, exercise) }
 
     run = trials.fresh(plan)
     tried += 1
