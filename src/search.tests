@@ -1,3 +1,6 @@
+import random
+import /test/model
+import ./judge
 import ./toy { Op, ToyTrials, counting, increment }
 
 const atomic_increment: List<Op> = [:checkpoint("before"), :read, :write]
@@ -77,4 +80,67 @@ test "a replay has only the copies that it names"
     with Trials = ToyTrials { program: increment, exercise: three } {
   expect replay(three, schedule.parse("C C A", 3)).verdict is :passed(:replayed(run))
     and schedule.format(run.steps()) == "C C A A"
+}
+
+fn toy_for(case: model.Case, budget: Int) -> ToyTrials {
+  var promises = copy counting.promises
+  if case.promises_gone { promises.push(:gone("lock")) }
+  if not case.inside_names().is_empty() { promises.push(:alone(case.inside_names())) }
+
+  program = List.filled_by(case.ops.size, at => match case.ops[at] {
+    :read => Op.read
+    :write => :write
+    :checkpoint(_) => :checkpoint(model.checkpoint_name(at))
+    :lock(lock) => :flock(lock)
+    :lock_crossed(lock) => :flock_crossed(lock)
+    :unlock_all => :unlock_all
+    :make_folder => :mkdir(true)
+    :remove_folder => :rmdir
+  })
+
+  ToyTrials {
+    program,
+    exercise: Exercise {
+      copies: case.copies,
+      max_kills: case.kills,
+      max_schedules: budget,
+      promises,
+    },
+  }
+}
+
+fn fault_of(failure: judge.Failure) -> model.Fault? {
+  match failure {
+    :not_alone(_) => :not_alone
+    :deadlocked => :deadlocked
+    :stuck => :stuck
+    :miscounted(_, _, _) => :miscounted
+    :left_behind(_) => :left_behind
+    :exited(_) | :signaled(_) | :check_failed(_, _) => none
+  }
+}
+
+test "a drawn program gets the model's verdict, by the model's schedules" (seed: u32) {
+  budget = 120
+  var rng = random.new(seed)
+  case = model.draw(edit rng)
+  var machine = toy_for(case, budget)
+  exercise = copy machine.exercise
+  found = with Trials = edit machine { explore(exercise) }
+  answer = case.answer(budget)
+
+  if found.verdict is :failed(again) {
+    expect case.fault_after(schedule.format(again.run.steps())) is some(fault)
+      and fault_of(again.failure) == fault
+    return
+  }
+
+  tried = Set.of(machine.runs.map(run => schedule.format(run.steps())))
+  expect found.tried == tried.size
+  expect tried.all(steps => case.fault_after(steps) is none)
+  if answer is some(whole) {
+    expect found.verdict == :passed(:all) and tried == Set.of(whole.schedules)
+  } else {
+    expect found.verdict == :passed(:budget_spent) and found.tried == budget
+  }
 }
