@@ -23,11 +23,12 @@ pub type Op =
   | rmdir
   | exit_if(counter: Int, code: Int)
 
-data Process { at: Size = 0, value: Int = 0 }
+data Process { at: Size = 0, value: Int = 0, standing: Standing = :loose }
+type Processes = List<Process> where it.size == 26
 
 pub type Toy {
   program: List<Op>,
-  processes: List<Process> = List.filled(26, Process {}),
+  processes: Processes = List.filled(26, Process {}),
   counter: Int = 0,
   holders: [CopyId?; 2] = [none, none],
   has_lock_folder: Bool = false,
@@ -49,48 +50,58 @@ fn Toy.wanted(self, who: CopyId) -> LockId? {
   }
 }
 
+fn Toy.run(edit self, who: CopyId) -> Report {
+  while @processes[who].at < @program.size {
+    match @program[@processes[who].at] {
+      :checkpoint(name) => {
+        @processes[who].at += 1
+        return :checkpoint(name)
+      }
+      :checkpoint_of(only, name) => if who == only {
+        @processes[who].at += 1
+        return :checkpoint(name)
+      }
+      :read => @processes[who].value = @counter
+      :write => @counter = @processes[who].value + 1
+      :flock(_) | :flock_crossed(_) => {
+        lock = @wanted(who) else panic("it's at a flock")
+        if @holders[lock] is some(holder) and holder != who { return :blocked(lock) }
+        @holders[lock] = who
+      }
+      :unlock_all => @release(who)
+      :mkdir(announces) if @has_lock_folder => return if announces {
+        :checkpoint("busy")
+      } else {
+        :silent
+      }
+      :mkdir(_) => @has_lock_folder = true
+      :rmdir => @has_lock_folder = false
+      :exit_if(counter, code) => if @counter == counter {
+        @release(who)
+        return :exited(code)
+      }
+    }
+
+    @processes[who].at += 1
+  }
+
+  @release(who)
+  :exited(0)
+}
+
 pub Toy is Stage {
-  // Only proofs ask for this, and none is about the toy.
-  spec fn standing(self, _who: CopyId) -> Standing { :loose }
+  spec fn standing(self, who: CopyId) -> Standing { @processes[who].standing }
 
   fn advance(edit self, who: CopyId, _limit: Duration, _contested: [Int]) -> Report {
     _ = tasks.sleep(1s)
-    while @processes[who].at < @program.size {
-      match @program[@processes[who].at] {
-        :checkpoint(name) => {
-          @processes[who].at += 1
-          return :checkpoint(name)
-        }
-        :checkpoint_of(only, name) => if who == only {
-          @processes[who].at += 1
-          return :checkpoint(name)
-        }
-        :read => @processes[who].value = @counter
-        :write => @counter = @processes[who].value + 1
-        :flock(_) | :flock_crossed(_) => {
-          lock = @wanted(who) else panic("it's at a flock")
-          if @holders[lock] is some(holder) and holder != who { return :blocked(lock) }
-          @holders[lock] = who
-        }
-        :unlock_all => @release(who)
-        :mkdir(announces) if @has_lock_folder => return if announces {
-          :checkpoint("busy")
-        } else {
-          :silent
-        }
-        :mkdir(_) => @has_lock_folder = true
-        :rmdir => @has_lock_folder = false
-        :exit_if(counter, code) => if @counter == counter {
-          @release(who)
-          return :exited(code)
-        }
-      }
-
-      @processes[who].at += 1
+    report = @run(who)
+    @processes[who].standing = match report {
+      :checkpoint(_) => :held
+      :exited(_) | :signaled(_) => :ended(report)
+      :blocked(_) | :silent => :loose
     }
 
-    @release(who)
-    :exited(0)
+    report
   }
 
   fn freeze(edit self, _who: CopyId) {}
@@ -99,7 +110,11 @@ pub Toy is Stage {
     if @wanted(who) is some(lock) { :blocked(lock) } else { :silent }
   }
 
-  fn kill(edit self, who: CopyId) { @release(who) }
+  fn kill(edit self, who: CopyId) {
+    expect @processes[who].standing is :held
+    @processes[who].standing = :ended(:signaled(9))
+    @release(who)
+  }
 
   fn look(self) -> Scene {
     var seen = Scene {}
