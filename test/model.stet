@@ -46,16 +46,17 @@ pub fn Case.inside_names(self) -> List<Text> {
   names
 }
 
-// Every schedule, and whether any goes wrong.
-pub data Answer { schedules: List<Text> = [], can_fail: Bool = false }
+// Every schedule, the ways in which they go wrong, and whether a copy ever has to wait.
+pub data Answer { schedules: List<Text> = [], faults: Set<Fault> = Set(), has_waits: Bool = false }
 
 // Returns none if there are more than `limit` schedules.
 pub fn Case.answer(self, limit: Int) -> Answer? {
   var answer = Answer {}, pending = [(World(self), List<Text>())].list()
   while pending.pop() is some((world, steps)) {
+    if world.players.any(player => player.is_set_aside) { answer.has_waits = true }
     fault = world.fault()
     if fault is not none or world.is_over() {
-      answer.can_fail = answer.can_fail or fault is not none
+      if fault is some(found) { answer.faults.add(found) }
       answer.schedules.push(steps.join(" "))
       if answer.schedules.size > limit { return none }
       continue

@@ -8,7 +8,7 @@ const pause = Op.checkpoint(false)
 test "the copy that comes second waits for the lock, or doesn't need to" {
   answer = two_copies([:lock(0), :read, pause, :write]).answer(4) else panic("there are four")
   expect answer.schedules.sorted() == ["A A B B", "A B A B B", "B A B A A", "B B A A"]
-  expect not answer.can_fail
+  expect answer.faults.is_empty() and answer.has_waits
 }
 
 expect two_copies([pause, :read, :write], kills: 1).answer(18)?.schedules.size == 18
