@@ -51,6 +51,7 @@ fn with_scratch_folder(play: fn(Path) -> Run fails Trouble | io.Error) -> Run {
 
 // A folder that a copy made with no permissions couldn't be removed otherwise.
 fn open_up(path: Path) {
+  file_details.chmod(path, 0o700)
   folder = io.Folder.open_to_edit(path)
   _ = folder.walk(enter: below => {
     file_details.set_metadata(folder, below, mode: 0o700)

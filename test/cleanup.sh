@@ -1,6 +1,13 @@
 #!/bin/sh
 # No process or folder is left, whatever the copies do and however the examiner ends.
 set -e
+
+# Root can remove a folder whatever its mode, so the script does without that right if it can.
+obeying_modes='setpriv --bounding-set=-dac_override,-dac_read_search'
+if [ $# = 0 ] && [ "$(id -u)" = 0 ] && $obeying_modes true 2> /dev/null; then
+  exec $obeying_modes sh "$0" again
+fi
+
 . "$(dirname "$0")/helpers.sh"
 
 are_all_gone() {
@@ -31,6 +38,14 @@ END
 exercise 'patience 30s' 'promise alone inside'
 examine 1 exercise untidy "$PWD/pids"
 are_all_gone
+
+# A copy may close the scratch folder itself.
+student closing <<'END'
+touch lock
+chmod 500 .
+checkpoint inside
+END
+examine 0 --replay A exercise closing
 
 # The signals that the examiner catches still reach a copy.
 student alarmed <<'END'
