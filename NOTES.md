@@ -5,6 +5,9 @@
 - The spec doesn't say what to report when a failure won't reproduce. It can't be called a failure,
   and a pass would mislead, so there is a third verdict, UNSURE.
 - The spec doesn't ask for a sandbox, and there is none. Will teachers run work that they don't trust?
+- Rule 6 is known to fail in three cases: the examiner dies of a fault, such as SIGABRT, that it can't
+  catch; a copy moves its scratch folder; or the folder takes over 5 s to remove after a signal. Each
+  leaves the folder behind. Does that call for a separate process to clean up?
 
 ## Rules that must always hold
 1. I'm told that my program failed only after that same schedule has failed again in a fresh folder.
@@ -15,8 +18,8 @@
 6. The examiner leaves no process behind, and no scratch folder unless it gets SIGKILL itself.
 
 ## Other rules
-- A program that doesn't act the same each time can pass, but the report says that schedules may have
-  been repeated or missed.
+- A program that doesn't act the same each time can pass. If that made a planned step impossible, the
+  report says that schedules may have been repeated or missed.
 - A waiting copy isn't offered a turn until something changes or nobody else can move. So a program
   that's slower than `patience` is tried in fewer orders.
 - The search goes on after a failure that doesn't repeat, and stops at a schedule that runs out of turns.
