@@ -145,6 +145,14 @@ pub fn play(edit stage: any Stage, exercise: Exercise, plan: Plan) -> Run {
   proved require every who: CopyId { stage.standing(who) is :loose }
   claim if succeeds { kills_in(result.turns) <= exercise.max_kills }
 
+  // A run's failure is one that was judged, so the claims about judging cover it.
+  claim if succeeds and result.outcome is :broken(failure) {
+    (last final_outcome(_, promises, _) returned outcome
+        and promises == exercise.promises
+        and outcome == result.outcome)
+      or (judge.after_turn returned some(failure))
+  }
+
   // When a run is called a deadlock, no copy is waiting for the examiner's permission.
   claim if succeeds and result.outcome is :broken(:deadlocked) {
     every who: CopyId { stage.standing(who) is not :held }
