@@ -154,6 +154,13 @@ fn Running.await_end(edit self) {
 
 // Returns once the copy and all that it started are gone, and so are their kernel locks.
 pub fn Running.kill(edit self) {
+  // None of its processes can react to another's death, since all were seen to have stopped.
+  claim before Running.signal_all(_, signal) {
+    if signal is :kill {
+      last procfs.threads_below returned threads and not threads.any(thread => thread.can_act())
+    }
+  }
+
   @is_at_checkpoint = false
   if @ending is not none { return }
   @signal_all(:kill)
