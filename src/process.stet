@@ -163,6 +163,7 @@ pub fn Running.kill(edit self) {
 
   @is_at_checkpoint = false
   if @ending is not none { return }
+  @freeze()
   @signal_all(:kill)
   @await_end()
 }
