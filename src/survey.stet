@@ -12,18 +12,16 @@ pub fn of(path: Path) -> Survey {
   folder = io.Folder.open_to_read(path)
   var found = Survey {}
   entries = folder.walk(enter: _ => true, on_failure: (_, e) => {
-    if e.reason is not :denied { fail e }
+    if e.reason is not :denied and not is_gone(e) { fail e }
   })
 
   for entry in entries {
     contents = read(folder, entry) catch e {
-      match e.reason {
-        // A copy that's past its last chance is still running.
-        :missing => continue
-        // Lock files are often made with no permissions.
-        :denied => Contents.unreadable
-        else => fail e
-      }
+      if is_gone(e) { continue }
+      if e.reason is not :denied { fail e }
+
+      // Lock files are often made with no permissions.
+      Contents.unreadable
     }
 
     found.files[entry.name] = contents
@@ -31,6 +29,12 @@ pub fn of(path: Path) -> Survey {
   }
 
   found
+}
+
+// Whether an entry has been removed since it was listed, and perhaps replaced by another kind. A
+// paused copy's helpers are still running, and so is a copy that's past its last chance.
+fn is_gone(e: io.Error) -> Bool {
+  e.reason is :missing | :not_file | :not_folder | :is_folder | :link | :invalid
 }
 
 fn read(folder: io.Folder, entry: io.Entry) -> Contents {
@@ -47,7 +51,7 @@ fn read_file(file: io.File) -> Contents {
   file.read_with(chunk => {
     start.extend(chunk.first_items(kept_bytes - start.size))
     hash.add(chunk)
-  })
+  }) catch io.Error { reason: :busy, .. } {}  // It was cut short meanwhile, so that was all of it.
 
   if hash.size() == start.size { :whole(start) } else { :long(start, hash.size(), hash.digest()) }
 }
