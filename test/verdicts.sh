@@ -84,6 +84,9 @@ says '0 finished, 1 killed'
 exercise 'promise check no-such-command'
 examine 2 exercise one-step
 says "check can't run"
+exercise 'promise check test -s log |'
+examine 2 exercise one-step
+says "check can't run"
 exercise 'copies 99'
 examine 2 exercise one-step
 says 'line 1: expected a number of copies'
