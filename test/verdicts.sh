@@ -80,13 +80,19 @@ exercise 'patience 30s' 'give-up 75' 'kills 1' 'promise check sh "$EXERCISE_FOLD
 examine 1 exercise one-step
 says '0 finished, 1 killed'
 
+# A check that ran and said no is a verdict, even if its code is that of a syntax error.
+for check in false 'exit 2' 'grep -q done no-such-file'; do
+  exercise "promise check $check"
+  examine 1 exercise one-step
+  says "FAILED: this check didn't pass"
+done
+
 # None of these is a verdict on the student's locking.
-exercise 'promise check no-such-command'
-examine 2 exercise one-step
-says "check can't run"
-exercise 'promise check test -s log |'
-examine 2 exercise one-step
-says "check can't run"
+for check in no-such-command / 'test -s log |' 'if true' 'echo "open' '[ $(cat log = 1 ]' 'true; done'; do
+  exercise "promise check $check"
+  examine 2 exercise one-step
+  says "check can't run"
+done
 exercise 'copies 99'
 examine 2 exercise one-step
 says 'line 1: expected a number of copies'
