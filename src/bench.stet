@@ -122,22 +122,22 @@ Bench is Stage {
       group: :tree(0s),
     }
 
-    ran = exec.run(
-      exec.any_program("sh", ["-c", command]),
-      options,
-      timeout: @setup.exercise.timeout,
-    ) catch e {
-      fail Trouble { message: "the exercise's check didn't finish: {e}" }
+    ran = @run_shell(["-c", command], options)
+    if ran.status is :exited(0) { return none }
+
+    // It isn't the student's fault if the shell can't run the command, or can't even parse it.
+    printed = ran.unchecked_output.utf8_lossy()
+    if ran.status is :exited(126 | 127)
+        or @run_shell(["-n", "-c", command], options).status is not :exited(0) {
+      fail Trouble { message: "the exercise's check can't run: {printed.trim()}" }
     }
 
-    printed = ran.unchecked_output.utf8_lossy()
-    match ran.status {
-      :exited(0) => none
-      // The shell couldn't run the command, which isn't the student's fault.
-      :exited(126 | 127) => fail Trouble {
-        message: "the exercise's check can't run: {printed.trim()}",
-      }
-      else => printed
-    }
+    printed
+  }
+}
+
+fn Bench.run_shell(self, arguments: [Text], options: exec.Start) -> exec.RunResult {
+  exec.run(exec.any_program("sh", arguments), options, timeout: @setup.exercise.timeout) catch e {
+    fail Trouble { message: "the exercise's check didn't finish: {e}" }
   }
 }
