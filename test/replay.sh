@@ -29,6 +29,19 @@ END
 examine 0 --replay "A B C A C" exercise grouped
 grep -q '^5 .*C locks lock' out
 
+# And when the waiters have had a last chance. Nobody takes the lock during A's last turn.
+student polling <<'END'
+until mkdir lock; do sleep 0.01; done
+if [ "$EXAMINER_COPY" = A ]; then checkpoint working; checkpoint working; fi
+checkpoint locked
+echo $(($(cat counter) + 1)) > counter
+rmdir lock
+sleep 0.1
+END
+printf '%s\n' 'copies 3' 'timeout 1s' 'file counter 0' 'promise count counter' > impatient
+examine 0 --replay "A A B C B C A A C" impatient polling
+grep -q '^9 .*reaches "locked" *| lock: a folder' out || fail "the lock was taken out of turn"
+
 # The program may be a link.
 ln -s "$examples/flock.sh" linked
 examine 0 --replay A exercise linked
