@@ -22,8 +22,16 @@ pub type Op =
   | mkdir(announces_retries: Bool)
   | rmdir
   | exit_if(counter: Int, code: Int)
+  | sleep(Duration)
 
-data Process { at: Size = 0, value: Int = 0, standing: Standing = :loose }
+data Process {
+  at: Size = 0,
+  value: Int = 0,
+  standing: Standing = :loose,
+  wakes_at: MonotonicTime? = none,
+  is_left_running: Bool = false,
+}
+
 type Processes = List<Process> where it.size == 26
 
 pub type Toy {
@@ -50,7 +58,7 @@ fn Toy.wanted(self, who: CopyId) -> LockId? {
   }
 }
 
-fn Toy.run(edit self, who: CopyId) -> Report {
+fn Toy.run(edit self, who: CopyId, deadline: MonotonicTime) -> Report {
   while @processes[who].at < @program.size {
     match @program[@processes[who].at] {
       :checkpoint(name) => {
@@ -80,6 +88,13 @@ fn Toy.run(edit self, who: CopyId) -> Report {
         @release(who)
         return :exited(code)
       }
+      :sleep(length) => {
+        wakes_at = @processes[who].wakes_at.take() else (Clock.monotonic() + length)
+        if wakes_at > deadline {
+          @processes[who].wakes_at = wakes_at
+          return :silent
+        }
+      }
     }
 
     @processes[who].at += 1
@@ -89,12 +104,20 @@ fn Toy.run(edit self, who: CopyId) -> Report {
   :exited(0)
 }
 
+fn Toy.has_stopped_all_but(self, who: CopyId) -> Bool {
+  every other, process in @processes { other == who or not process.is_left_running }
+}
+
 pub Toy is Stage {
   spec fn standing(self, who: CopyId) -> Standing { @processes[who].standing }
 
-  fn advance(edit self, who: CopyId, _limit: Duration, _contested: [Int]) -> Report {
+  fn advance(edit self, who: CopyId, limit: Duration, _contested: [Int]) -> Report {
+    // Only in a last chance may another copy be running.
+    if limit == counting.patience { expect @has_stopped_all_but(who) }
+
+    report = @run(who, Clock.monotonic() + limit)
     _ = tasks.sleep(1s)
-    report = @run(who)
+    @processes[who].is_left_running = report is :blocked(_) | :silent
     @processes[who].standing = match report {
       :checkpoint(_) => :held
       :exited(_) | :signaled(_) => :ended(report)
@@ -104,14 +127,14 @@ pub Toy is Stage {
     report
   }
 
-  fn freeze(edit self, _who: CopyId) {}
+  fn freeze(edit self, who: CopyId) { @processes[who].is_left_running = false }
 
   fn peek(edit self, who: CopyId) -> Report {
     if @wanted(who) is some(lock) { :blocked(lock) } else { :silent }
   }
 
   fn kill(edit self, who: CopyId) {
-    expect @processes[who].standing is :held
+    expect @processes[who].standing is :held and @has_stopped_all_but(who)
     @processes[who].standing = :ended(:signaled(9))
     @release(who)
   }

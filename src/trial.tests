@@ -45,10 +45,15 @@ test "a copy is seen inside even in the middle of its last chance" {
 
 type OneOfThree = Int where 0 <= it < 3
 
-fn outcome_of(program: [Op], max_kills: Size, steps: [(OneOfThree, schedule.Action)]) -> Outcome {
+fn outcome_of(
+  program: [Op],
+  max_kills: Size,
+  steps: [(OneOfThree, schedule.Action)],
+  timeout: Duration = counting.timeout,
+) -> Outcome {
   var machine = Toy(program)
   plan = Plan { cast: [0, 1, 2], steps: steps.map(((who, action)) => Step { who, action }) }
-  play(edit machine, Exercise { ..counting, copies: 3, max_kills }, plan).outcome
+  play(edit machine, Exercise { ..counting, copies: 3, max_kills, timeout }, plan).outcome
 }
 
 test "no schedule fails a program that takes its locks in order" (
@@ -66,4 +71,10 @@ test "no schedule fails a lock folder if nobody is killed" (
 ) {
   program = [Op.mkdir(announces_retries)] + increment + [Op.rmdir, Op.checkpoint("free")]
   expect outcome_of(program, 0, steps) == :kept
+}
+
+// The toy also checks at each turn that no other copy was left running.
+test "nor if its holder is slow" (steps: List<(OneOfThree, schedule.Action)>) {
+  program = [Op.mkdir(false), Op.sleep(10s)] + increment + [Op.rmdir, Op.checkpoint("free")]
+  expect outcome_of(program, 0, steps, timeout: 1m) == :kept
 }
