@@ -83,7 +83,9 @@ Bench is Stage {
     @started(who).await_report(limit, contested)
   }
 
-  fn freeze(edit self, who: CopyId) { @started(who).freeze() }
+  fn freeze(edit self, who: CopyId) {
+    if not @started(who).is_frozen { @started(who).freeze() }
+  }
 
   fn peek(edit self, who: CopyId) -> Report { @started(who).peek() }
 

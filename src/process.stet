@@ -29,7 +29,7 @@ pub type Running {
   heard: List<u8> = [],
   pub readonly printed: List<u8> = [],
   is_at_checkpoint: Bool = false,
-  is_frozen: Bool = false,
+  pub readonly is_frozen: Bool = false,
   ending: Report? = none,
 }
 

@@ -254,11 +254,15 @@ fn take_turn(
   }
 
   who = step.who
+  if step.action is :go and state.statuses[who] is :waiting(_, :last_chance) {
+    give_last_chance(edit stage, edit state, who, exercise.promises, timeout)
+    return
+  }
+
+  freeze_waiters(edit stage, edit state)
   if step.action is :kill {
     stage.kill(who)
     state.record_kill(who, stage.look())
-  } else if state.statuses[who] is :waiting(_, :last_chance) {
-    give_last_chance(edit stage, edit state, who, exercise.promises, timeout)
   } else {
     contested = state.scene.locks.filter(lock => lock.holder != who).map(lock => lock.inode)
     report = stage.advance(who, exercise.patience, contested)
@@ -269,8 +273,24 @@ fn take_turn(
   }
 }
 
-// Gives a waiting copy the time to give up or to break a stale lock. It isn't frozen afterward, so
-// that the kernel sees all the waiters together, and can refuse one with EDEADLK.
+// Stops the copies that last chances have left running. Each is then owed another.
+fn freeze_waiters(edit stage: any Stage, edit state: Board) {
+  proved require agree(stage, state)
+  claim if succeeds {
+    agree(stage, state) and state.has_moved_only(none, old state)
+  }
+
+  for who in 0..state.statuses.size {
+    invariant agree(stage, state) and state.has_moved_only(none, old state)
+
+    :waiting(:lock(_) | :silent, retry) = state.statuses[who] else continue
+    stage.freeze(who)
+    if retry is :spent { state.set_retry(who, :last_chance) }
+  }
+}
+
+// Gives a waiting copy the time to give up or to break a stale lock. It runs on during the others'
+// last chances, so that the kernel sees all the waiters together, and can refuse one with EDEADLK.
 fn give_last_chance(
   edit stage: any Stage,
   edit state: Board,
