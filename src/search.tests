@@ -5,6 +5,7 @@ import ./toy { Op, ToyTrials, counting, increment }
 
 const atomic_increment: List<Op> = [:checkpoint("before"), :read, :write]
 const three = Exercise { ..counting, copies: 3 }
+const patient = Exercise { ..counting, timeout: 1m }
 
 // Three copies of two turns each can be interleaved in 6! / (2! 2! 2!) = 90 ways.
 test "every order is tried once"
@@ -30,6 +31,27 @@ test "a race is found and run again" with Trials = ToyTrials { program: incremen
   expect explore(counting) is Finding { verdict: :failed(_), tried: 3 }
   expect Trials.run.calls.count(call => not call.args.plan.is_draft) == 4
   expect Trials.runs[2] == Trials.runs[3]
+}
+
+test "a race is found after a slow start"
+    with Trials = ToyTrials { program: [Op.sleep(2s)] + increment } {
+  expect explore(counting).verdict is :failed(_)
+}
+
+test "a race is found after a loop that changes nothing" {
+  lap: List<Op> = if each(true, false) {
+    [:checkpoint("a")]
+  } else {
+    [:checkpoint("a"), :checkpoint("b")]
+  }
+
+  var machine = ToyTrials {
+    program: List.filled(each(2, 3, 8), lap).join([]) + increment,
+    exercise: patient,
+  }
+
+  found = with Trials = edit machine { explore(patient) }
+  expect found.verdict is :failed(again) and again.failure is :miscounted(_, _, _)
 }
 
 test "a failure that doesn't repeat is neither reported nor passed"

@@ -30,6 +30,17 @@ exercise 'kills 1' 'timeout 30s' 'file counter 0' 'promise count counter'
 counter breaking 'n=0; until mkdir lock; do checkpoint busy; n=$((n + 1)); [ $n -lt 30 ] || rmdir lock; done' 'rmdir lock'
 examine 0 exercise breaking
 
+# Two copies that have waited for a stale lock can both decide to break it.
+exercise 'copies 3' 'kills 1' 'patience 30s' 'timeout 30s' 'promise alone read'
+counter timed 'end=$(($(date +%s) + 3))
+until mkdir lock; do
+  checkpoint busy
+  sleep 0.01
+  [ "$(date +%s)" -lt $end ] || { checkpoint stale; rmdir lock; }
+done' 'rmdir lock'
+examine 1 --replay "A kill-A C C B B B C B C" exercise timed
+says 'two copies are at "read"'
+
 # A's wait runs out during B's last chance, and A is then paused with the lock that B wants.
 exercise 'patience 30s' 'timeout 2s' 'promise gone nothing'
 student late <<'END'
