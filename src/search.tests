@@ -166,3 +166,30 @@ test "a drawn program gets the model's verdict, by the model's schedules" (seed:
     expect found.verdict == :passed(:budget_spent) and found.tried == budget
   }
 }
+
+// A delay looks like a wait, but ends by itself and changes nothing.
+test "a delay neither fails a right program, nor hides a fault without a word" (seed: u32) {
+  budget = 120
+  var rng = random.new(seed)
+  case = model.draw(edit rng)
+  answer = case.answer(budget) else return
+
+  var machine = toy_for(case, budget)
+  machine.exercise.timeout = patient.timeout
+  length = 2 + rng.below(4)
+  delay: List<Op> = if rng.below(2) == 0 {
+    [:sleep(1s * length)]
+  } else {
+    List.filled(length, Op.checkpoint("lap"))
+  }
+
+  at = rng.below(machine.program.size + 1)
+  machine.program = machine.program[..at] + delay + machine.program[at..]
+  exercise = copy machine.exercise
+  found = with Trials = edit machine { explore(exercise) }
+  if answer.faults.is_empty() {
+    expect found.verdict is :passed(_)
+  } else {
+    expect found.verdict is not :passed(:all) | :unsure(_)
+  }
+}
