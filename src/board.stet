@@ -2,6 +2,7 @@
 //
 // Only one copy runs at a time. One that can't get on is set aside as waiting, and is tried again
 // when what it may be waiting for has changed. Once nobody else can move, it gets a last chance.
+// If it then goes on by itself, the others may too, so they're tried again.
 import ./exercise { Exercise }
 import ./scene { Scene }
 import ./schedule { CopyId, Step }
@@ -9,6 +10,9 @@ import ./schedule { CopyId, Step }
 // After this many turns in a row, the next copy is preferred. Otherwise a retry loop that keeps
 // changing a file would keep the lock's holder paused forever.
 const max_streak = 20
+
+// A longer loop is always taken for a wait, since each lap of it would cost every copy a turn.
+const max_known_laps = 20
 
 // What a copy did with its turn.
 pub type Report =
@@ -78,6 +82,9 @@ pub type Board {
   pub readonly give_up_code: u8?,
   // Where each copy has been since another last changed anything.
   visits: List<Visit> = [],
+  arrivals: Map<(CopyId, Text), Int> = Map(),
+  // How often a copy may arrive at a checkpoint without waiting, as its loop was seen to end.
+  known_laps: Map<Text, Int> = Map(),
   latest: CopyId = 0,
   streak: Size = 0,
 }
@@ -199,8 +206,9 @@ pub fn Board.record(edit self, who: CopyId, report: Report, scene: Scene) {
     @visits.push_unique(Visit { who, checkpoint, scene: @scene })
   }
 
+  if report is :checkpoint(checkpoint) { @arrivals.increment((who, checkpoint)) }
   status: Status = match report {
-    :checkpoint(checkpoint) if @visits.has(Visit { who, checkpoint, scene }) =>
+    :checkpoint(checkpoint) if @is_circle(Visit { who, checkpoint, scene }) =>
       :waiting(:circling(checkpoint), :last_chance)
     :checkpoint(checkpoint) => :paused(checkpoint)
     :blocked(inode) => :waiting(:lock(inode), :last_chance)
@@ -209,6 +217,10 @@ pub fn Board.record(edit self, who: CopyId, report: Report, scene: Scene) {
     :exited(code) if @may_give_up(who, code) => :gave_up
     :exited(code) => :exited(code)
     :signaled(number) => :signaled(number)
+  }
+
+  if @statuses[who] is :waiting(:circling(_), :last_chance) and status is :paused(_) {
+    @learn_laps(who)
   }
 
   @end_turn(who, status, scene, has_ended: report is :exited(_) | :signaled(_))
@@ -228,6 +240,20 @@ pub fn Board.set_retry(edit self, who: CopyId, retry: Retry) {
   if @statuses[who] is :waiting(wait, _) { @statuses[who] = :waiting(wait, retry) }
 }
 
+fn Board.is_circle(self, visit: Visit) -> Bool {
+  laps = @arrivals.get((visit.who, visit.checkpoint)) else 0
+  laps > (@known_laps.get(visit.checkpoint) else 0) and @visits.has(visit)
+}
+
+// The copy has left its loop unaided, so the others may go round as often. But after a kill it has
+// probably outwaited a stale lock, and the others would then outwait a live one.
+fn Board.learn_laps(edit self, who: CopyId) {
+  if @statuses.has(:killed) { return }
+  for (visitor, checkpoint), laps in @arrivals {
+    if visitor == who and laps <= max_known_laps { @known_laps[checkpoint] = laps }
+  }
+}
+
 // The only copy to have started has nobody to give way to.
 fn Board.may_give_up(self, who: CopyId, code: Int) -> Bool {
   @give_up_code is some(allowed) and allowed == code and any other in 0..@statuses.size {
@@ -242,6 +268,9 @@ fn Board.end_turn(edit self, who: CopyId, status: Status, scene: Scene, has_ende
 
   // Two silent retry loops that write to a log mustn't wake each other forever.
   is_still_silent = @statuses[who] is :waiting(:silent, _) and status is :waiting(:silent, _)
+
+  // The time that ended this copy's wait has passed for the others too.
+  has_gone_on = @statuses[who] is :waiting(_, :last_chance) and status is :paused(_)
   for other in 0..@statuses.size {
     :waiting(wait, _) = @statuses[other] else continue
     is_due = match wait {
@@ -250,7 +279,7 @@ fn Board.end_turn(edit self, who: CopyId, status: Status, scene: Scene, has_ende
       :silent => is_news and not is_still_silent
     }
 
-    if is_due { @set_retry(other, :due) }
+    if is_due or has_gone_on { @set_retry(other, :due) }
   }
 
   @statuses[who] = status

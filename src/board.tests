@@ -76,3 +76,17 @@ test "a slow holder has its last chance before the copy that waits for it" {
   board.record(1, :blocked(7), locked_by_a)
   expect board.offers() == "A"
 }
+
+test "a loop that one copy has left isn't a wait for the next, unless there was a kill" {
+  is_killed = each(true, false)
+  var board = Board(Exercise { copies: 3, max_kills: 1 }, [0, 1, 2], empty)
+  board.record(2, :checkpoint("lap"), empty)
+  if is_killed { board.record_kill(2, empty) } else { board.record(2, :exited(0), empty) }
+  for who in [0, 0, 1, 1, 0] { board.record(who, :checkpoint("lap"), empty) }
+  board.record(0, :checkpoint("out"), empty)
+  expect board.statuses[1] == :waiting(:circling("lap"), :due)
+  board.record(1, :checkpoint("lap"), empty)
+  expect (board.statuses[1] is :waiting(_, _)) == is_killed
+  board.record(1, :checkpoint("lap"), empty)
+  expect board.statuses[1] is :waiting(_, _)
+}
