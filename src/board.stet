@@ -184,6 +184,12 @@ pub fn Board.choices(self) -> List<Step> {
   steps.filter(step => @allows(step))
 }
 
+// Whether copies are under way, and all have been set aside. So none waits for a paused copy.
+pub fn Board.are_all_waiting(self) -> Bool {
+  @statuses.any(status => status is :waiting(_, _))
+    and not @statuses.any(status => status is :paused(_) | :waiting(_, :due))
+}
+
 // Records a turn, and the scene that it left.
 pub fn Board.record(edit self, who: CopyId, report: Report, scene: Scene) {
   claim @statuses[who].tells(report, @give_up_code) and identical(@scene, scene)

@@ -42,6 +42,11 @@ fn explain_coverage(coverage: Coverage) -> Text {
     :budget_spent => "There are more, which a larger --schedules would try.\n"
     :strayed =>
       "The program didn't always act the same, so some may be repeats, and others missed.\n"
+    :held_back => """
+      Some orders may have been missed, as a copy was set aside with no paused copy to wait for.
+      Is it slower than `patience`, does it repeat a checkpoint's name, or does its wait time out?
+
+      """
     :replayed(run) => "Its steps were: {schedule.format(run.steps())}\n\n{story.tell(run)}"
   }
 }

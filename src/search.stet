@@ -12,7 +12,8 @@ import ./trials { Reproduced, Trials }
 pub type Coverage =
   | all  // No schedule is left.
   | budget_spent
-  | strayed  // The program didn't always act the same, so a schedule may have come up twice.
+  | strayed    // The program didn't always act the same, so a schedule may have come up twice.
+  | held_back  // A copy that was set aside as waiting could have gone on.
   | replayed(Run)
 
 pub type Doubt = unrepeatable | out_of_turns | no_checkpoints | never_reached(checkpoint: Text)
@@ -108,6 +109,8 @@ type Frontier {
   plans: Deque<Plan> = Deque(),
   has_left_some_out: Bool = false,
   has_strayed: Bool = false,
+  // If the promises were still kept, one of those copies may not have had to wait.
+  have_all_waited: Bool = false,
   checkpoints: Set<Text> = Set(),
 }
 
@@ -116,6 +119,7 @@ type Frontier {
 fn Frontier.learn(edit self, plan: Plan, run: Run, room: Int) {
   for turn in run.turns {
     if turn.status.checkpoint() is some(name) { @checkpoints.add(name) }
+    if turn.are_all_waiting { @have_all_waited = true }
   }
 
   steps = run.steps()
@@ -137,7 +141,9 @@ fn Frontier.learn(edit self, plan: Plan, run: Run, room: Int) {
 }
 
 fn Frontier.coverage(self) -> Coverage {
-  if @has_strayed { :strayed } else if @has_left_some_out { :budget_spent } else { :all }
+  if @has_strayed { return :strayed }
+  if @has_left_some_out { return :budget_spent }
+  if @have_all_waited { :held_back } else { :all }
 }
 
 // Without checkpoints the copies never overlap, and any program would pass.

@@ -54,6 +54,19 @@ test "a race is found after a loop that changes nothing" {
   expect found.verdict is :failed(again) and again.failure is :miscounted(_, _, _)
 }
 
+// A last chance goes past the third checkpoint, so this race isn't found.
+test "a pass says so if a copy was set aside though it could have gone on"
+    with Trials = ToyTrials {
+      program: [Op.checkpoint("read"), Op.checkpoint("read")] + increment,
+    } {
+  expect explore(counting).verdict == :passed(:held_back)
+}
+
+test "and if the copy went on without a last chance"
+    with Trials = ToyTrials { program: [Op.flock_crossed(0), Op.sleep(3s)] + atomic_increment } {
+  expect explore(counting).verdict == :passed(:held_back)
+}
+
 test "a failure that doesn't repeat is neither reported nor passed"
     with Trials = ToyTrials { program: atomic_increment, odd_runs: [3], odd_program: increment } {
   expect explore(counting) == Finding { verdict: :unsure(:unrepeatable), tried: 6 }
@@ -187,9 +200,13 @@ test "a delay neither fails a right program, nor hides a fault without a word" (
   machine.program = machine.program[..at] + delay + machine.program[at..]
   exercise = copy machine.exercise
   found = with Trials = edit machine { explore(exercise) }
-  if answer.faults.is_empty() {
-    expect found.verdict is :passed(_)
-  } else {
-    expect found.verdict is not :passed(:all) | :unsure(_)
+  expect found.verdict is not :unsure(_)
+  if not answer.faults.is_empty() {
+    expect found.verdict is not :passed(:all)
+  } else if found.verdict is :failed(again) {
+    // The copies can change places at a delay, so it may show what a checkpoint there would.
+    var finer = copy case
+    finer.ops.insert(at, :checkpoint(false))
+    expect fault_of(again.failure) is some(fault) and finer.can_have(fault)
   }
 }

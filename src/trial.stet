@@ -79,8 +79,14 @@ pub data Plan {
   is_draft: Bool = false,
 }
 
-// `status` and `scene` are as the step left them.
-pub data Turn { step: Step, alternatives: List<Step>, status: Status, scene: Scene }
+// `status`, `scene` and `are_all_waiting` are as the step left them.
+pub data Turn {
+  step: Step,
+  alternatives: List<Step>,
+  status: Status,
+  scene: Scene,
+  are_all_waiting: Bool,
+}
 
 pub type Outcome = kept | broken(Failure) | out_of_turns
 
@@ -223,7 +229,13 @@ pub fn play(edit stage: any Stage, exercise: Exercise, plan: Plan) -> Run {
 
     take_turn(edit stage, edit state, step, exercise, timeout)
     alternatives = choices.filter(choice => choice != step)
-    turns.push(Turn { step, alternatives, status: state.statuses[step.who], scene: state.scene })
+    turns.push(Turn {
+      step,
+      alternatives,
+      status: state.statuses[step.who],
+      scene: state.scene,
+      are_all_waiting: state.are_all_waiting(),
+    })
   }
 
   last_output = if turns.last() is some(turn) { stage.output(turn.step.who) } else { "" }

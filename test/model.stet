@@ -72,6 +72,23 @@ pub fn Case.answer(self, limit: Int) -> Answer? {
   answer
 }
 
+// Whether any schedule goes wrong in this way.
+pub fn Case.can_have(self, fault: Fault) -> Bool {
+  var pending = [World(self)].list(), seen = Set<World>()
+  while pending.pop() is some(world) {
+    if world.fault() == fault { return true }
+    if world.fault() is not none or seen.has(world) { continue }
+    seen.add(world)
+    for step in world.choices() {
+      var next = copy world
+      next.take_step(step)
+      pending.push(next)
+    }
+  }
+
+  false
+}
+
 // What's wrong after a schedule, in which only the copies that it names take part.
 pub fn Case.fault_after(self, schedule: Str) -> Fault? {
   var world = World(self)
