@@ -276,7 +276,8 @@ fn Board.end_turn(edit self, who: CopyId, status: Status, scene: Scene, has_ende
   is_still_silent = @statuses[who] is :waiting(:silent, _) and status is :waiting(:silent, _)
 
   // The time that ended this copy's wait has passed for the others too.
-  has_gone_on = @statuses[who] is :waiting(_, :last_chance) and status is :paused(_)
+  has_gone_on =
+    @statuses[who] is :waiting(_, :last_chance) | :waiting(:silent, _) and status is :paused(_)
   for other in 0..@statuses.size {
     :waiting(wait, _) = @statuses[other] else continue
     is_due = match wait {

@@ -38,6 +38,12 @@ test "a race is found after a slow start"
   expect explore(counting).verdict is :failed(_)
 }
 
+// B's lock is news to A, which then goes on in an ordinary turn.
+test "and after slow work under the wrong lock"
+    with Trials = ToyTrials { program: [Op.flock_crossed(0), Op.sleep(3s)] + increment } {
+  expect explore(counting).verdict is :failed(_)
+}
+
 test "a race is found after a loop that changes nothing" {
   lap: List<Op> = if each(true, false) {
     [:checkpoint("a")]
