@@ -80,6 +80,15 @@ exercise 'patience 30s' 'give-up 75' 'kills 1' 'promise check sh "$EXERCISE_FOLD
 examine 1 exercise one-step
 says '0 finished, 1 killed'
 
+# B waits for A's work, so it's stuck if A is killed. Without A it's stuck too, which shows nothing.
+student relay <<'END'
+[ "$EXAMINER_COPY" != A ] || { checkpoint working; touch done; }
+until [ -e done ]; do checkpoint waiting; done
+END
+exercise 'patience 30s' 'timeout 500ms' 'kills 1' 'promise gone lock'
+examine 1 exercise relay
+says '--replay "A kill-A B B B"'
+
 # A check that ran and said no is a verdict, even if its code is that of a syntax error.
 for check in false 'exit 2' 'grep -q done no-such-file'; do
   exercise "promise check $check"
