@@ -216,3 +216,14 @@ test "a delay neither fails a right program, nor hides a fault without a word" (
     expect fault_of(again.failure) is some(fault) and finer.can_have(fault)
   }
 }
+
+test "the failure that's shown doesn't come from leaving a copy out" (seed: u32) {
+  var rng = random.new(seed)
+  case = model.draw(edit rng)
+  var machine = toy_for(case, 120)
+  machine.program.insert(rng.below(machine.program.size + 1), :follow(rng.below(case.copies)))
+  exercise = copy machine.exercise
+  :failed(again) = (with Trials = edit machine { explore(exercise) }).verdict else return
+  steps = schedule.format(again.run.steps())
+  expect toy.play(machine.program, exercise, steps).outcome is :broken(_)
+}

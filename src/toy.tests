@@ -23,6 +23,7 @@ pub type Op =
   | rmdir
   | exit_if(counter: Int, code: Int)
   | sleep(Duration)
+  | follow(leader: CopyId)  // The others wait here until the leader has come by.
 
 data Process {
   at: Size = 0,
@@ -87,6 +88,9 @@ fn Toy.run(edit self, who: CopyId, deadline: MonotonicTime) -> Report {
       :exit_if(counter, code) => if @counter == counter {
         @release(who)
         return :exited(code)
+      }
+      :follow(leader) => if who != leader and @processes[leader].at <= @processes[who].at {
+        return :checkpoint("following")
       }
       :sleep(length) => {
         wakes_at = @processes[who].wakes_at.take() else (Clock.monotonic() + length)
