@@ -4,7 +4,7 @@ import ./schedule { Step }
 import ./trial { Plan, Run }
 import ./trials { Reproduced }
 
-// Tries at most as many schedules as the search may.
+// Tries at most as many simpler schedules as the search may.
 pub fn shorten(found: Reproduced, exercise: Exercise) -> Reproduced {
   claim if succeeds {
     result.run.turns.size <= found.run.turns.size and result.failure.is_like(found.failure)
@@ -16,15 +16,19 @@ pub fn shorten(found: Reproduced, exercise: Exercise) -> Reproduced {
     plan = plans.first_where(candidate => not tried.has(candidate)) else break
     tried.add(plan)
     run = trials.fresh(Plan { ..copy plan, is_draft: true })
-    if run.outcome is :broken(failure)
-        and failure.is_like(found.failure)
-        and effort(run) < effort(best) {
-      best = run
-    }
+    if not fails_like(run, found) or effort(run) >= effort(best) { continue }
+
+    // A copy may fail just for want of one that was left out.
+    with_everyone = Plan { cast: copy found.run.cast, steps: run.steps(), is_draft: true }
+    if run.cast == found.run.cast or fails_like(trials.fresh(with_everyone), found) { best = run }
   }
 
   if best.plan() == found.run.plan() { return found }
   trials.reproduce(best) else found
+}
+
+fn fails_like(run: Run, found: Reproduced) -> Bool {
+  run.outcome is :broken(failure) and failure.is_like(found.failure)
 }
 
 // How hard a run is to follow.
