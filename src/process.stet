@@ -144,6 +144,8 @@ fn Running.listen(edit self) {
 }
 
 fn Running.await_end(edit self) {
+  // Helpers are meant to die with the copy. Unless it is asked, the runtime warns that they did.
+  _ = exec.wait_and_kill_leftovers(@child)
   @ending = match exec.wait_for_end(@child) {
     :exited(code) => :exited(code)
     :killed(number) => :signaled(number)
