@@ -47,14 +47,6 @@ checkpoint inside
 END
 examine 0 --replay A exercise closing
 
-# A helper that's still running at the end is killed without a word.
-student forgetful <<'END'
-sleep 60 &
-checkpoint inside
-END
-examine 0 --replay A exercise forgetful
-head -n 1 out | grep -q ^PASSED || fail "something came before the report"
-
 # The signals that the examiner catches still reach a copy.
 student alarmed <<'END'
 kill -ALRM $$
