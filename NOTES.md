@@ -8,6 +8,17 @@
 - Rule 6 is known to fail in three cases: the examiner dies of a fault, such as SIGABRT, that it can't
   catch; a copy moves its scratch folder; or the folder takes over 5 s to remove after a signal. Each
   leaves the folder behind. Does that call for a separate process to clean up?
+- Should a wait be able to time out while the lock's holder is paused? Here the waiter is set aside, so
+  a program that takes over any lock after 30 tries can pass, though it could rob a slow holder. But a
+  holder that repeats a checkpoint is set aside too, and the same program then fails. Always letting
+  waits run out would fail every program that judges a lock stale by its age.
+- Should a pass that may have missed orders (README.md, "How waiting is judged") be UNSURE? It's a pass
+  here, since right programs get it too. So does a counter with no lock and three checkpoints of one name.
+- Should endless retries be a failure? They're UNSURE if they keep changing something, as when a copy
+  logs each try at a stale lock, or two copies keep backing off from each other.
+- Should the folder's size be limited? All of it is read after every turn, so a 100 GB sparse file or
+  folders nested 3,000 deep stall the examination.
+- Every uncaught Python exception exits with 1, so all are the same crash. Should the output count too?
 
 ## Rules that must always hold
 1. I'm told that my program failed only after that same schedule has failed again in a fresh folder.
@@ -20,20 +31,27 @@
 ## Other rules
 - A program that doesn't act the same each time can pass. If that made a planned step impossible, the
   report says that schedules may have been repeated or missed.
-- A waiting copy isn't offered a turn until something changes or nobody else can move. So a program
-  that's slower than `patience` is tried in fewer orders.
+- A waiting copy isn't offered a turn until something changes, another goes on by itself or nobody else
+  can move. So a program that's slower than `patience` is tried in fewer orders.
+- Copies that have had a last chance run on during the others' last chances, and may race for a lock
+  that's freed then. They're stopped again before any other turn.
 - The search goes on after a failure that doesn't repeat, and stops at a schedule that runs out of turns.
 - Two failures are the same if both are a deadlock, both are stuck, both are a crash with the same exit
   code or signal, or both break the promise about the same file, checkpoints or command. Which copy
   crashed, how a counter is wrong and what a check printed may differ.
 - A failing report's count leaves out the runs that repeated and shortened the failure.
-- Shortening tries at most `schedules` more schedules. It may leave out copies, unless the exercise
-  has a `check`. If the short schedule doesn't fail again, the long one is shown.
+- Shortening tries at most `schedules` simpler schedules. It may leave out copies if the same steps
+  also fail that way with all of them, and the exercise has no `check`. If the short schedule doesn't
+  fail again, the long one is shown.
 - `--replay` runs only the copies that it names, unless the exercise has a `check`. It passes over steps
   that aren't possible, and finishes the run by itself. It repeats a failure, but doesn't shorten it,
   and doesn't look for missing checkpoints.
 - A copy may use the `give-up` code only once another copy has started.
-- A kill is SIGKILL. When a copy ends or is killed, so is everything that it started.
+- A kill is SIGKILL. When a copy ends or is killed, so is everything that it started. A kill stops them
+  all first, so none can react to another's death.
+- A helper whose parent has exited is out of sight. Its locks aren't shown, and if it has left the
+  copy's process group it isn't stopped, though it's still killed.
+- A copy counts as asleep on a lock if any of its threads or processes is, even while another works.
 - A copy seen to pass a checkpoint without permission, or a checkpoint's name of 4,096 bytes or more,
   ends the examination with code 2. So does a check that can't run or doesn't finish.
 - A copy's input is empty. The last 1,024 bytes of its output are shown only if it crashes.
