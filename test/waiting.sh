@@ -68,6 +68,12 @@ END
 exercise 'patience 30s' 'timeout 2s' 'promise check test -e refused'
 examine 0 --replay "A B" --with python3 exercise refused.py
 
+# A holder that hangs is stuck, even if it writes to a log during the waiter's last chance.
+exercise 'timeout 300ms' 'turns 20' 'promise gone nothing'
+counter hanging 'exec 9> lock; flock 9; while sleep 0.01; do echo working >> log; done' ''
+examine 1 --replay "A B" exercise hanging
+says 'FAILED: stuck'
+
 # A copy that waits for itself is deadlocked.
 exercise 'copies 1' 'timeout 200ms' 'promise gone nothing'
 counter twice 'exec 3> lock 4> lock; flock 3; flock 4' ''
