@@ -23,6 +23,7 @@ pub type Op =
   | rmdir
   | exit_if(counter: Int, code: Int)
   | sleep(Duration)
+  | log_forever
   | follow(leader: CopyId)  // The others wait here until the leader has come by.
 
 data Process {
@@ -39,6 +40,7 @@ pub type Toy {
   program: List<Op>,
   processes: Processes = List.filled(26, Process {}),
   counter: Int = 0,
+  log_lines: Int = 0,
   holders: [CopyId?; 2] = [none, none],
   has_lock_folder: Bool = false,
 }
@@ -92,6 +94,7 @@ fn Toy.run(edit self, who: CopyId, deadline: MonotonicTime) -> Report {
       :follow(leader) => if who != leader and @processes[leader].at <= @processes[who].at {
         return :checkpoint("following")
       }
+      :log_forever => return :silent
       :sleep(length) => {
         wakes_at = @processes[who].wakes_at.take() else (Clock.monotonic() + length)
         if wakes_at > deadline {
@@ -122,6 +125,9 @@ pub Toy is Stage {
     report = @run(who, Clock.monotonic() + limit)
     _ = tasks.sleep(1s)
     @processes[who].is_left_running = report is :blocked(_) | :silent
+    @log_lines += @processes.count(
+      process => process.is_left_running and @program.get(process.at) is some(:log_forever)
+    )
     @processes[who].standing = match report {
       :checkpoint(_) => :held
       :exited(_) | :signaled(_) => :ended(report)
@@ -146,6 +152,7 @@ pub Toy is Stage {
   fn look(self) -> Scene {
     var seen = Scene {}
     seen.files["counter"] = :whole("{@counter}\n".into_bytes())
+    if @log_lines > 0 { seen.files["log"] = :whole("{@log_lines}".into_bytes()) }
     if @has_lock_folder { seen.files["lock"] = :folder }
     for inode, held in @holders {
       if held is some(holder) { seen.locks.push(Lock { holder, inode, name: "lock{inode}" }) }

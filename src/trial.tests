@@ -78,3 +78,20 @@ test "nor if its holder is slow" (steps: List<(OneOfThree, schedule.Action)>) {
   program = [Op.mkdir(false), Op.sleep(10s)] + increment + [Op.rmdir, Op.checkpoint("free")]
   expect outcome_of(program, 0, steps, timeout: 1m) == :kept
 }
+
+type Hindrance = first_lock | second_lock | folder | slowness
+
+test "copies that hang are called stuck or deadlocked, however the others wait" (
+  hindrances: [Hindrance; 3],
+  steps: List<(OneOfThree, schedule.Action)>,
+) {
+  program: List<Op> = hindrances.map(hindrance => match hindrance {
+    :first_lock => Op.flock_crossed(0)
+    :second_lock => :flock_crossed(1)
+    :folder => :mkdir(false)
+    :slowness => :sleep(2s)
+  })
+
+  expect outcome_of([Op.checkpoint("start")] + program + [Op.log_forever], 1, steps)
+    is :broken(:stuck | :deadlocked)
+}
