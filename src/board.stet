@@ -272,8 +272,11 @@ fn Board.end_turn(edit self, who: CopyId, status: Status, scene: Scene, has_ende
   is_news = has_ended or scene != @scene
   if is_news { @visits.retain(visit => visit.who == who) }
 
-  // Two silent retry loops that write to a log mustn't wake each other forever.
-  is_still_silent = @statuses[who] is :waiting(:silent, _) and status is :waiting(:silent, _)
+  // A silent loop that writes to a log mustn't be woken forever by copies that get nowhere.
+  is_still_waiting = @statuses[who] is :waiting(was, _)
+    and was is not :circling(_)
+    and status is :waiting(now, _)
+    and now == was
 
   // The time that ended this copy's wait has passed for the others too.
   has_gone_on =
@@ -283,7 +286,7 @@ fn Board.end_turn(edit self, who: CopyId, status: Status, scene: Scene, has_ende
     is_due = match wait {
       :lock(inode) => has_ended or scene.locks_on(inode) != @scene.locks_on(inode)
       :circling(_) => is_news
-      :silent => is_news and not is_still_silent
+      :silent => is_news and not is_still_waiting
     }
 
     if is_due or has_gone_on { @set_retry(other, :due) }

@@ -13,7 +13,7 @@ pub type Coverage =
   | all  // No schedule is left.
   | budget_spent
   | strayed    // The program didn't always act the same, so a schedule may have come up twice.
-  | held_back  // A copy that was set aside as waiting could have gone on.
+  | held_back  // A copy was set aside that may not have had to wait.
   | replayed(Run)
 
 pub type Doubt = unrepeatable | out_of_turns | no_checkpoints | never_reached(checkpoint: Text)
