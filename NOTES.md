@@ -1,36 +1,23 @@
 # Notes
 
-## Open questions
-- The spec doesn't say how an exercise states its promise. Here the teacher writes a small text file.
-- The spec doesn't say what to report when a failure won't reproduce. It can't be called a failure,
-  and a pass would mislead, so there is a third verdict, UNSURE.
-- The spec doesn't ask for a sandbox, and there is none. Will teachers run work that they don't trust?
-- Rule 6 is known to fail in three cases: the examiner dies of a fault, such as SIGABRT, that it can't
-  catch; a copy moves its scratch folder; or the folder takes over 5 s to remove after a signal. Each
-  leaves the folder behind. Does that call for a separate process to clean up?
-- Should a wait be able to time out while the lock's holder is paused? Here the waiter is set aside, so
-  a program that takes over any lock after 30 tries can pass, though it could rob a slow holder. But a
-  holder that repeats a checkpoint is set aside too, and the same program then fails. Always letting
-  waits run out would fail every program that judges a lock stale by its age.
-- Should a pass that may have missed orders (README.md, "How waiting is judged") be UNSURE? It's a pass
-  here, since right programs get it too. So does a counter with no lock and three checkpoints of one name.
-- Should endless retries be a failure? They're UNSURE if they keep changing something, as when a copy
-  logs each try at a stale lock, or two copies keep backing off from each other.
-- Should the folder's size be limited? All of it is read after every turn, so a 100 GB sparse file or
-  folders nested 3,000 deep stall the examination.
-- Every uncaught Python exception exits with 1, so all are the same crash. Should the output count too?
-
 ## Rules that must always hold
 1. I'm told that my program failed only after that same schedule has failed again in a fresh folder.
 2. My copy is never called deadlocked while it waits for a lock that a paused copy holds.
 3. A pass says exactly how many schedules were tried, and none of them went wrong.
 4. Copies are killed only at checkpoints, and no more often than the exercise allows.
 5. The shortened schedule shows the same failure, and is never longer than the one that was found.
-6. The examiner leaves no process behind, and no scratch folder unless it gets SIGKILL itself.
+6. The examiner leaves no process behind, and no scratch folder unless it gets SIGKILL itself. There
+   are three exceptions, which leave the folder: the examiner dies of a fault that it can't catch, such
+   as SIGABRT; a copy moves its scratch folder; or removing it takes over 5 s after a signal.
+7. If any schedule ran out of turns, I'm never told PASSED, and running out is never called a failure.
+8. If my program acts the same each time, the steps printed with that UNSURE run the very schedule that
+   ran out.
 
 ## Other rules
 - A program that doesn't act the same each time can pass. If that made a planned step impossible, the
   report says that schedules may have been repeated or missed.
+- A pass that may have missed orders is still a pass, with its warning. A counter with no lock and three
+  checkpoints of one name gets one.
 - A waiting copy isn't offered a turn until something changes, another goes on by itself or nobody else
   can move. So a program that's slower than `patience` is tried in fewer orders.
 - Copies that have had a last chance run on during the others' last chances, and may race for a lock
@@ -38,7 +25,8 @@
 - The search goes on after a failure that doesn't repeat, and stops at a schedule that runs out of turns.
 - Two failures are the same if both are a deadlock, both are stuck, both are a crash with the same exit
   code or signal, or both break the promise about the same file, checkpoints or command. Which copy
-  crashed, how a counter is wrong and what a check printed may differ.
+  crashed, how a counter is wrong and what a copy or a check printed may differ. So all uncaught Python
+  exceptions are one crash.
 - A failing report's count leaves out the runs that repeated and shortened the failure.
 - Shortening tries at most `schedules` simpler schedules. It may leave out copies if the same steps
   also fail that way with all of them, and the exercise has no `check`. If the short schedule doesn't
