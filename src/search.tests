@@ -135,7 +135,7 @@ fn toy_for(case: model.Case, budget: Int) -> ToyTrials {
     :lock(lock) => :flock(lock)
     :lock_crossed(lock) => :flock_crossed(lock)
     :unlock_all => :unlock_all
-    :make_folder => :mkdir(true)
+    :make_folder => if case.notes_retries { :mkdir_noting_retries } else { :mkdir(true) }
     :remove_folder => :rmdir
   })
 
@@ -184,6 +184,34 @@ test "a drawn program gets the model's verdict, by the model's schedules" (seed:
   } else {
     expect found.verdict == :passed(:budget_spent) and found.tried == budget
   }
+}
+
+// Some of its schedules may be endless, or just longer than `turns`.
+fn draw_long(edit rng: random.Rng) -> (model.Case, ToyTrials) {
+  var case = model.draw(edit rng)
+  case.notes_retries = rng.below(4) > 0
+  if case.notes_retries and not case.ops.has(:make_folder) {
+    case.ops.insert(rng.below(case.ops.size + 1), :make_folder)
+    case.ops.push(:remove_folder)
+  }
+
+  var machine = toy_for(case, 1 + rng.below(60))
+  machine.exercise.max_turns = if rng.below(2) == 0 { 1 + rng.below(30) } else { 150 }
+  (case, machine)
+}
+
+test "the search goes on past schedules that run out of turns, as the model's does" (seed: u32) {
+  var rng = random.new(seed)
+  (case, drawn) = draw_long(edit rng)
+  var machine = copy drawn
+  found = with Trials = edit machine { explore(drawn.exercise) }
+  expected = case.search(drawn.exercise.max_schedules, drawn.exercise.max_turns)
+
+  expect found.tried == expected.plans.size
+  expect machine.plans[..found.tried].map(plan => schedule.format(plan.steps)) == expected.plans
+  expect (found.verdict is :failed(_)) == expected.has_failed
+  expect (found.verdict is :unsure(:out_of_turns))
+    == (not expected.has_failed and not expected.ran_out.is_empty())
 }
 
 // A delay looks like a wait, but ends by itself and changes nothing.

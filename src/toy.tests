@@ -20,6 +20,7 @@ pub type Op =
   | flock(LockId)
   | unlock_all
   | mkdir(announces_retries: Bool)
+  | mkdir_noting_retries
   | rmdir
   | exit_if(counter: Int, code: Int)
   | sleep(Duration)
@@ -85,7 +86,11 @@ fn Toy.run(edit self, who: CopyId, deadline: MonotonicTime) -> Report {
       } else {
         :silent
       }
-      :mkdir(_) => @has_lock_folder = true
+      :mkdir_noting_retries if @has_lock_folder => {
+        @log_lines += 1
+        return :checkpoint("busy")
+      }
+      :mkdir(_) | :mkdir_noting_retries => @has_lock_folder = true
       :rmdir => @has_lock_folder = false
       :exit_if(counter, code) => if @counter == counter {
         @release(who)
@@ -183,6 +188,7 @@ pub data ToyTrials {
   exercise: Exercise = counting,
   odd_runs: List<Int> = [],
   odd_program: List<Op> = [],
+  plans: List<Plan> = [],
   runs: List<Run> = [],
 }
 
@@ -190,6 +196,7 @@ pub ToyTrials is Trials {
   fn run(edit self, plan: Plan) -> Trials.run {
     var machine = Toy(if @odd_runs.has(@runs.size + 1) { @odd_program } else { @program })
     run = trial.play(edit machine, @exercise, plan) catch _ { panic("a toy has no troubles") }
+    @plans.push(plan)
     @runs.push(run)
     :ran(run)
   }

@@ -15,7 +15,14 @@ pub type Op =
   | remove_folder
 
 // The exercise always promises the count, and that a copy is alone at the `is_inside` checkpoints.
-pub data Case { copies: Int, kills: Int, ops: List<Op>, promises_gone: Bool }
+pub data Case {
+  copies: Int,
+  kills: Int,
+  ops: List<Op>,
+  promises_gone: Bool,
+  // Each failure to make the folder changes a file, so a copy can retry forever.
+  notes_retries: Bool = false,
+}
 
 pub type Fault = not_alone | deadlocked | stuck | miscounted | left_behind
 
@@ -100,6 +107,53 @@ pub fn Case.fault_after(self, schedule: Str) -> Fault? {
   world.fault()
 }
 
+// The steps that are planned for each schedule in turn, and those of the ones that ran out of
+// turns.
+pub data Search { plans: List<Text> = [], ran_out: List<Text> = [], has_failed: Bool = false }
+
+pub fn Case.search(self, budget: Int, turns: Int) -> Search {
+  var search = Search {}, pending = [List<Text>()].list()
+  while search.plans.size < min(budget, pending.size) and search.ran_out.size < 10 {
+    plan = copy pending[search.plans.size]
+    search.plans.push(plan.join(" "))
+    limit = if search.ran_out.is_empty() { turns } else { min(turns, 100) }
+
+    var world = World(self), steps = List<Text>(), departures = List<List<Text>>()
+    while world.fault() is none and not world.is_over() and steps.size < limit {
+      choices = in_order(world.choices(), steps)
+      if steps.size >= plan.size {
+        for other in choices[1..] { departures.push(steps + [other]) }
+      }
+
+      step = copy (plan.get(steps.size) else choices[0])
+      world.take_step(step)
+      steps.push(step)
+    }
+
+    // Each waiting copy has a last chance, which takes a turn.
+    has_time = world.fault() is not some(:deadlocked | :stuck)
+      or steps.size + world.players.count(player => player.is_live()) <= limit
+    if world.fault() is not none and has_time { return Search { ..search, has_failed: true } }
+    if world.is_over() { pending.append(departures) } else { search.ran_out.push(plan.join(" ")) }
+  }
+
+  search
+}
+
+// Kills come last. The same copy carries on, for up to 20 turns, or else the next in the ring.
+fn in_order(choices: [Text], past: [Text]) -> List<Text> {
+  latest = mover_of(past.last() else "A")
+  is_tired = past.size >= 20 and past.last_items(20).all(step => mover_of(step) == latest)
+  first = if is_tired { latest + 1 } else { latest }
+  choices.sorted_by(
+    step => (step.starts_with("kill-"), (mover_of(step) - first).floor_mod(letters.size))
+  )
+}
+
+fn mover_of(step: Str) -> Int {
+  letters.find_where(letter => step.ends_with(letter)) else panic("a step names a copy")
+}
+
 const letters: List<Text> = ["A", "B", "C"]
 
 type State =
@@ -149,7 +203,7 @@ fn World.fault(self) -> Fault? {
 }
 
 fn World.take_step(edit self, step: Str) {
-  who = letters.find_where(letter => step.ends_with(letter)) else panic("a step names a copy")
+  who = mover_of(step)
   if not @players[who].is_live() { panic("a copy that has ended takes no step") }
   before = @shared
   state = if step.starts_with("kill-") { State.killed } else { @run(who) }
@@ -165,7 +219,8 @@ fn World.take_step(edit self, step: Str) {
   }
 
   edit mover = @players[who]
-  mover.is_set_aside = state is :blocked(_) or (state is :retrying and mover.state is :retrying)
+  is_circling = state is :retrying and mover.state is :retrying and not @case.notes_retries
+  mover.is_set_aside = state is :blocked(_) or is_circling
   mover.state = state
 }
 
