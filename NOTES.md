@@ -22,7 +22,11 @@
   can move. So a program that's slower than `patience` is tried in fewer orders.
 - Copies that have had a last chance run on during the others' last chances, and may race for a lock
   that's freed then. They're stopped again before any other turn.
-- The search goes on after a failure that doesn't repeat, and stops at a schedule that runs out of turns.
+- The search goes on after a failure that doesn't repeat, and after a schedule that runs out of turns.
+  No others are derived from that one. Every later run, even to repeat or shorten a failure, gets 100
+  turns, or `turns` if that's fewer. The search stops at the tenth schedule that runs out.
+- Unless a failure repeats, running out is the reason given for UNSURE, ahead of any other. A run that
+  only repeats or shortens a failure doesn't count as a schedule that ran out.
 - Two failures are the same if both are a deadlock, both are stuck, both are a crash with the same exit
   code or signal, or both break the promise about the same file, checkpoints or command. Which copy
   crashed, how a counter is wrong and what a copy or a check printed may differ. So all uncaught Python

@@ -58,7 +58,7 @@ fn explain_doubt(doubt: Doubt, exercise: Exercise) -> Text {
       Does the program depend on the time, on chance, or on a file outside its folder?
       """
     :out_of_turns => """
-      The last was still going after {exercise.max_turns.with_noun("turn", "turns")}.
+      One was still going after {exercise.max_turns.with_noun("turn", "turns")}.
       Either the program loops forever, or the exercise needs a larger `turns`.
       """
     :no_checkpoints =>

@@ -2,12 +2,15 @@
 //
 // The first schedule takes the usual choice at every turn. Each later one follows an earlier one
 // for a while, and then departs from it. Those with the fewest departures come first, since most
-// races need only one or two.
+// races need only one or two. None departs from one that ran out of turns.
 import ./exercise { Exercise, Promise }
 import ./schedule { Step }
 import ./shorten { shorten }
 import ./trial { Plan, Run }
 import ./trials { Reproduced, Trials }
+
+// The search stops once this many schedules have run out of turns.
+const max_run_outs = 10
 
 pub type Coverage =
   | all  // No schedule is left.
@@ -41,21 +44,23 @@ pub fn explore(exercise: Exercise) -> Finding {
     every Trials.run(asked) returned _ { is_in_full(asked, exercise) }
   }
 
-  var frontier = Frontier {}, tried = 0, has_unrepeatable = false
+  var frontier = Frontier {}, tried = 0, run_outs = 0, has_unrepeatable = false
   var plan = Plan { cast: exercise.everyone(), steps: [] }
   loop {
     invariant has_unrepeatable or tried == Trials.run.calls.size
     invariant has_unrepeatable
+      or run_outs > 0
       or every Trials.run(_) returned answer { answer is :ran(past) and past.outcome is :kept }
     invariant has_unrepeatable or every Trials.run(asked) returned _ { is_in_full(asked, exercise) }
     invariant is_in_full(plan, exercise)
       and every queued in frontier.plans { is_in_full(queued, exercise) }
 
+    plan.is_brief = run_outs > 0
     run = trials.fresh(plan)
     tried += 1
     match run.outcome {
       :kept => {}
-      :out_of_turns => return Finding { verdict: :unsure(:out_of_turns), tried }
+      :out_of_turns => run_outs += 1
       :broken(_) => {
         if trials.reproduce(run) is some(again) {
           return Finding { verdict: :failed(shorten(again, exercise)), tried }
@@ -65,11 +70,15 @@ pub fn explore(exercise: Exercise) -> Finding {
       }
     }
 
-    frontier.learn(plan, run, room: exercise.max_schedules - tried)
-    if tried == exercise.max_schedules { break }
+    if run.outcome is not :out_of_turns {
+      frontier.learn(plan, run, room: exercise.max_schedules - tried)
+    }
+
+    if tried == exercise.max_schedules or run_outs == max_run_outs { break }
     plan = frontier.plans.pop_front() else break
   }
 
+  if run_outs > 0 { return Finding { verdict: :unsure(:out_of_turns), tried } }
   if has_unrepeatable { return Finding { verdict: :unsure(:unrepeatable), tried } }
   if frontier.blind_spot(exercise.promises) is some(doubt) {
     return Finding { verdict: :unsure(doubt), tried }

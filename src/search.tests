@@ -106,6 +106,50 @@ test "a program that strays isn't said to be covered"
   expect explore(counting).verdict == :passed(:strayed)
 }
 
+const locking: List<Op> = [Op.mkdir_noting_retries] + increment + [Op.rmdir]
+const with_a_kill = Exercise { ..counting, max_kills: 1 }
+
+test "after a schedule has run out, each gets 100 turns, until ten have run out" {
+  (turns, later) = each((1000, 100), (101, 100), (99, 99))
+  exercise = Exercise { ..with_a_kill, max_turns: turns }
+  var machine = ToyTrials { program: locking, exercise }
+  found = with Trials = edit machine { explore(exercise) }
+  expect found.verdict is :unsure(:out_of_turns) and found.tried == machine.runs.size
+  expect machine.runs.filter(run => run.outcome is :out_of_turns).map(run => run.turns.size)
+    == [turns] + List.filled(9, later)
+  expect machine.runs.last()?.outcome == :out_of_turns
+}
+
+test "so does each that's tried to shorten a failure"
+    with Trials = ToyTrials {
+      program: [Op.mkdir_noting_retries, Op.checkpoint("locked"), Op.rmdir] + increment,
+      exercise: Exercise { ..with_a_kill, copies: 3 },
+    } {
+  expect explore(Exercise { ..with_a_kill, copies: 3 }).verdict is :failed(_)
+  first = Trials.runs.find_where(run => run.outcome is :out_of_turns) else panic("one is endless")
+  expect Trials.plans.last_items(3).any(plan => plan.is_draft)
+  expect Trials.plans[first + 1..].all(plan => plan.is_brief)
+}
+
+test "running out comes ahead of a failure that doesn't repeat, before it or after" {
+  odd_run = each(1, 10)
+  var machine = ToyTrials {
+    program: locking,
+    exercise: with_a_kill,
+    odd_runs: [odd_run],
+    odd_program: locking + [Op.exit_if(1, 1)],
+  }
+
+  expect (with Trials = edit machine { explore(with_a_kill) }).verdict is :unsure(:out_of_turns)
+  expect machine.runs[odd_run - 1].outcome is :broken(_)
+}
+
+test "and ahead of a promised checkpoint that's never reached"
+    with Trials = ToyTrials { program: locking, exercise: with_a_kill } {
+  expect explore(Exercise { ..with_a_kill, promises: [:alone(["inside"])] }).verdict
+    is :unsure(:out_of_turns)
+}
+
 test "a program with no checkpoints doesn't pass"
     with Trials = ToyTrials { program: [:read, :write] } {
   expect explore(counting).verdict == :unsure(:no_checkpoints)

@@ -19,7 +19,7 @@ pub fn shorten(found: Reproduced, exercise: Exercise) -> Reproduced {
     if not fails_like(run, found) or effort(run) >= effort(best) { continue }
 
     // A copy may fail just for want of one that was left out.
-    with_everyone = Plan { cast: copy found.run.cast, steps: run.steps(), is_draft: true }
+    with_everyone = Plan { ..run.plan(), cast: copy found.run.cast, is_draft: true }
     if run.cast == found.run.cast or fails_like(trials.fresh(with_everyone), found) { best = run }
   }
 
@@ -41,6 +41,7 @@ fn simpler_plans(plan: Plan, may_drop_copies: Bool) -> List<Plan> {
   if may_drop_copies and plan.cast.size > 1 {
     for dropped in plan.cast.reversed() {
       plans.push(Plan {
+        ..plan,
         cast: plan.cast.filter(who => who != dropped),
         steps: plan.steps.filter(step => step.who != dropped),
       })

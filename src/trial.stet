@@ -71,12 +71,16 @@ pub trait Stage {
   check(self, command: Str, ended: Tally) -> Text? fails Trouble | io.Error
 }
 
+// The most turns in a brief run.
+const brief_turns = 100
+
 // A run takes those of `steps` that are possible, and after them the usual choice at each turn.
 pub data Plan {
   cast: List<CopyId>,
   steps: List<Step>,
   // A draft cuts last chances short to save time, so its failure is only a guess.
   is_draft: Bool = false,
+  is_brief: Bool = false,
 }
 
 // `status`, `scene` and `are_all_waiting` are as the step left them.
@@ -92,6 +96,7 @@ pub type Outcome = kept | broken(Failure) | out_of_turns
 
 pub data Run {
   cast: List<CopyId>,
+  is_brief: Bool,
   opening: Scene,
   turns: List<Turn>,
   outcome: Outcome,
@@ -101,7 +106,7 @@ pub data Run {
 pub fn Run.steps(self) -> List<Step> { @turns.map(turn => turn.step) }
 
 // The plan that repeats this run.
-pub fn Run.plan(self) -> Plan { Plan { cast: @cast, steps: @steps() } }
+pub fn Run.plan(self) -> Plan { Plan { cast: @cast, steps: @steps(), is_brief: @is_brief } }
 
 // Whether the board has the same copies at checkpoints as the stage, and knows only real endings.
 spec fn agree(stage: any Stage, state: Board) -> Bool {
@@ -192,6 +197,7 @@ pub fn play(edit stage: any Stage, exercise: Exercise, plan: Plan) -> Run {
   claim before Board.record_kill(board, _, _) { judge.are_alone(exercise.promises, board.statuses) }
 
   timeout = if plan.is_draft { exercise.timeout / 10 } else { exercise.timeout }
+  max_turns = if plan.is_brief { min(exercise.max_turns, brief_turns) } else { exercise.max_turns }
   opening = stage.look()
   var state = Board(exercise, plan.cast, opening), turns = List<Turn>(), position = 0
   var outcome: Outcome = :out_of_turns
@@ -222,7 +228,7 @@ pub fn play(edit stage: any Stage, exercise: Exercise, plan: Plan) -> Run {
       break
     }
 
-    if turns.size == exercise.max_turns { break }
+    if turns.size == max_turns { break }
     while plan.steps.get(position) is some(planned) and not choices.has(planned) { position += 1 }
     step = plan.steps.get(position) else choices[0]
     position += 1
@@ -239,7 +245,7 @@ pub fn play(edit stage: any Stage, exercise: Exercise, plan: Plan) -> Run {
   }
 
   last_output = if turns.last() is some(turn) { stage.output(turn.step.who) } else { "" }
-  Run { cast: plan.cast, opening, turns, outcome, last_output }
+  Run { cast: plan.cast, is_brief: plan.is_brief, opening, turns, outcome, last_output }
 }
 
 fn take_turn(
