@@ -4,7 +4,7 @@
 // for a while, and then departs from it. Those with the fewest departures come first, since most
 // races need only one or two. None departs from one that ran out of turns.
 import ./exercise { Exercise, Promise }
-import ./schedule { Step }
+import ./schedule { CopyId, Step }
 import ./shorten { shorten }
 import ./trial { Plan, Run }
 import ./trials { Reproduced, Trials }
@@ -94,12 +94,7 @@ pub fn replay(exercise: Exercise, steps: [Step]) -> Finding {
       and run.outcome is :kept
   }
 
-  var cast = exercise.everyone()
-  if exercise.holds_for_fewer_copies() and not steps.is_empty() {
-    cast.retain(who => steps.any(step => step.who == who))
-  }
-
-  run = trials.fresh(Plan { cast, steps })
+  run = trials.fresh(Plan { cast: replay_cast(exercise, steps), steps })
   verdict: Verdict = match run.outcome {
     :kept => :passed(:replayed(run))
     :out_of_turns => :unsure(:out_of_turns)
@@ -111,6 +106,33 @@ pub fn replay(exercise: Exercise, steps: [Step]) -> Finding {
   }
 
   Finding { verdict, tried: 1 }
+}
+
+fn replay_cast(exercise: Exercise, steps: [Step]) -> List<CopyId> {
+  var cast = exercise.everyone()
+  if exercise.holds_for_fewer_copies() and not steps.is_empty() {
+    cast.retain(who => steps.any(step => step.who == who))
+  }
+
+  cast
+}
+
+// The fewest of a run's first steps, and at least one, with which `replay` takes all the same
+// turns.
+pub fn shortest_beginning(run: Run, exercise: Exercise) -> List<Step> {
+  steps = run.steps()
+
+  // A copy that never had a turn may be left out of the replay, which then can't choose it.
+  cast = replay_cast(exercise, steps)
+  var length = 1
+  for at, turn in run.turns {
+    usual = turn.choices.first_where(choice => choice.action is :go and cast.has(choice.who))
+    brings_a_copy_in = exercise.holds_for_fewer_copies()
+      and steps.find_where(step => step.who == turn.step.who) == at
+    if turn.step != usual or brings_a_copy_in { length = at + 1 }
+  }
+
+  steps[..length]
 }
 
 // The schedules that are still to be tried, and what the others have shown.
@@ -138,7 +160,7 @@ fn Frontier.learn(edit self, plan: Plan, run: Run, room: Int) {
   }
 
   for at in plan.steps.size..steps.size {
-    for alternative in run.turns[at].alternatives {
+    for alternative in run.turns[at].choices.filter(choice => choice != steps[at]) {
       if @plans.size >= room {
         @has_left_some_out = true
         return

@@ -258,6 +258,62 @@ test "the search goes on past schedules that run out of turns, as the model's do
     == (not expected.has_failed and not expected.ran_out.is_empty())
 }
 
+fn replayed_run(machine: ToyTrials, steps: [Step]) -> Run {
+  var provider = copy machine
+  _ = with Trials = edit provider { replay(machine.exercise, steps) }
+  provider.runs[0]
+}
+
+fn beginning_of(machine: ToyTrials, steps: Str) -> Text {
+  run = toy.play(machine.program, machine.exercise, steps)
+  schedule.format(shortest_beginning(run, machine.exercise))
+}
+
+test "a beginning names each copy that moves, unless a check makes them all run" {
+  stale = ToyTrials { program: locking, exercise: with_a_kill }
+  expect beginning_of(stale, "A kill-A B B B") == "A kill-A B"
+  checked = Exercise { ..with_a_kill, promises: [:check("true")] }
+  expect beginning_of(ToyTrials { ..stale, exercise: checked }, "A kill-A B B B") == "A kill-A"
+}
+
+test "passing over a copy that never starts needs no step, but a kill does" {
+  short = Exercise { ..three, max_kills: 1, max_turns: 4 }
+  expect beginning_of(ToyTrials { program: increment, exercise: short }, "A A C C") == "A A C"
+
+  // B is set aside at its second turn. A is the usual choice then, and the only other is the kill.
+  waiting = ToyTrials { program: [:follow(0)], exercise: Exercise { ..short, max_turns: 3 } }
+  expect beginning_of(waiting, "B B kill-B") == "B B kill-B"
+}
+
+test "a replay of the beginning takes the same turns, and none of a shorter one does" (seed: u32) {
+  var rng = random.new(seed)
+  var machine = draw_long(edit rng).1
+  if rng.below(3) == 0 { machine.exercise.promises.push(:check("true")) }
+  if rng.below(3) == 0 {
+    wait: Op = if rng.below(2) == 0 { :follow(0) } else { :sleep(2s) }
+    machine.program.insert(rng.below(machine.program.size + 1), wait)
+  }
+
+  copies = machine.exercise.copies
+  planned = List.filled_by(rng.below(12), _ => Step {
+    who: rng.below(copies),
+    action: if rng.below(4) == 0 { :kill } else { :go },
+  })
+
+  run = if rng.below(2) == 0 {
+    replayed_run(machine, planned)
+  } else {
+    toy.play(machine.program, machine.exercise, schedule.format(planned))
+  }
+
+  beginning = shortest_beginning(run, machine.exercise)
+  expect beginning == run.steps().first_items(beginning.size)
+  expect replayed_run(machine, beginning).steps() == run.steps()
+  for size in 1..beginning.size {
+    expect replayed_run(machine, beginning[..size]).steps() != run.steps()
+  }
+}
+
 // A delay looks like a wait, but ends by itself and changes nothing.
 test "a delay neither fails a right program, nor hides a fault without a word" (seed: u32) {
   budget = 120

@@ -83,10 +83,10 @@ pub data Plan {
   is_brief: Bool = false,
 }
 
-// `status`, `scene` and `are_all_waiting` are as the step left them.
+// `step` is one of `choices`, which begin with the usual one. The rest are as the step left them.
 pub data Turn {
   step: Step,
-  alternatives: List<Step>,
+  choices: List<Step>,
   status: Status,
   scene: Scene,
   are_all_waiting: Bool,
@@ -234,10 +234,9 @@ pub fn play(edit stage: any Stage, exercise: Exercise, plan: Plan) -> Run {
     position += 1
 
     take_turn(edit stage, edit state, step, exercise, timeout)
-    alternatives = choices.filter(choice => choice != step)
     turns.push(Turn {
       step,
-      alternatives,
+      choices,
       status: state.statuses[step.who],
       scene: state.scene,
       are_all_waiting: state.are_all_waiting(),
