@@ -1,5 +1,12 @@
 # Notes
 
+## Open questions
+- If `turns` runs out before some copy has started, the printed steps can't name that copy. Their replay
+  takes the same turns without it, so it may come to an end there, and pass or fail. With `turns 2`,
+  "A A" runs out only because B is still to start. Should such a replay run every copy?
+- With a `check`, `--replay` runs every copy, so the printed steps needn't name the one that retries.
+  It gets a column all the same, since its turns would be blank otherwise. Is that what's wanted?
+
 ## Rules that must always hold
 1. I'm told that my program failed only after that same schedule has failed again in a fresh folder.
 2. My copy is never called deadlocked while it waits for a lock that a paused copy holds.
@@ -27,6 +34,10 @@
   turns, or `turns` if that's fewer. The search stops at the tenth schedule that runs out.
 - Unless a failure repeats, running out is the reason given for UNSURE, ahead of any other. A run that
   only repeats or shortens a failure doesn't count as a schedule that ran out.
+- That UNSURE shows the first schedule that ran out, which isn't repeated or shortened. So does
+  `--replay`. Its steps are the shortest beginning, of one step at least, with which `--replay` takes
+  all the same turns. The table has those turns and up to five more, a column for each copy that moves
+  in them, and no list of files.
 - Two failures are the same if both are a deadlock, both are stuck, both are a crash with the same exit
   code or signal, or both break the promise about the same file, checkpoints or command. Which copy
   crashed, how a counter is wrong and what a copy or a check printed may differ. So all uncaught Python

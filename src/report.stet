@@ -7,6 +7,9 @@ import ./story { quote, safe }
 import ./trial { Run }
 import ./trials { Reproduced }
 
+// The story of a run that didn't end shows this many turns after the steps that start it off.
+const further_turns = 5
+
 pub fn exit_code(finding: Finding) -> u8 {
   claim (result == 0) == (finding.verdict is :passed(_))
   claim (result == 1) == (finding.verdict is :failed(_))
@@ -57,15 +60,23 @@ fn explain_doubt(doubt: Doubt, exercise: Exercise) -> Text {
       A schedule came out differently when it was run again in a fresh folder.
       Does the program depend on the time, on chance, or on a file outside its folder?
       """
-    :out_of_turns => """
-      One was still going after {exercise.max_turns.with_noun("turn", "turns")}.
-      Either the program loops forever, or the exercise needs a larger `turns`.
-      """
+    :out_of_turns(run) => explain_run_out(run, exercise)
     :no_checkpoints =>
       "The program announced no checkpoint, so its copies couldn't be made to collide."
     :never_reached(name) =>
       "The exercise has a promise about {quote(name)}, which no copy announced."
   }
+}
+
+fn explain_run_out(run: Run, exercise: Exercise) -> Text {
+  steps = search.shortest_beginning(run, exercise)
+  """
+    This one was still going after {run.turns.size.with_noun("turn", "turns")}.
+    Either the program loops forever, or the exercise needs a larger `turns`.
+
+    {story.tell_beginning(run, steps.size + further_turns)}
+    To run it yourself, add: --replay "{schedule.format(steps)}"
+    """
 }
 
 fn explain_failure(again: Reproduced, tried: Str) -> Text {

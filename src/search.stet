@@ -19,7 +19,11 @@ pub type Coverage =
   | held_back  // A copy was set aside that may not have had to wait.
   | replayed(Run)
 
-pub type Doubt = unrepeatable | out_of_turns | no_checkpoints | never_reached(checkpoint: Text)
+pub type Doubt =
+  | unrepeatable
+  | out_of_turns(first: Run)
+  | no_checkpoints
+  | never_reached(checkpoint: Text)
 
 pub type Verdict = passed(Coverage) | failed(Reproduced) | unsure(Doubt)
 
@@ -44,23 +48,27 @@ pub fn explore(exercise: Exercise) -> Finding {
     every Trials.run(asked) returned _ { is_in_full(asked, exercise) }
   }
 
-  var frontier = Frontier {}, tried = 0, run_outs = 0, has_unrepeatable = false
+  var frontier = Frontier {}, tried = 0, has_unrepeatable = false
+  var run_outs = 0, first_run_out: Run? = none
   var plan = Plan { cast: exercise.everyone(), steps: [] }
   loop {
     invariant has_unrepeatable or tried == Trials.run.calls.size
     invariant has_unrepeatable
-      or run_outs > 0
+      or first_run_out is not none
       or every Trials.run(_) returned answer { answer is :ran(past) and past.outcome is :kept }
     invariant has_unrepeatable or every Trials.run(asked) returned _ { is_in_full(asked, exercise) }
     invariant is_in_full(plan, exercise)
       and every queued in frontier.plans { is_in_full(queued, exercise) }
 
-    plan.is_brief = run_outs > 0
+    plan.is_brief = first_run_out is not none
     run = trials.fresh(plan)
     tried += 1
     match run.outcome {
       :kept => {}
-      :out_of_turns => run_outs += 1
+      :out_of_turns => {
+        run_outs += 1
+        if first_run_out is none { first_run_out = run }
+      }
       :broken(_) => {
         if trials.reproduce(run) is some(again) {
           return Finding { verdict: :failed(shorten(again, exercise)), tried }
@@ -78,7 +86,10 @@ pub fn explore(exercise: Exercise) -> Finding {
     plan = frontier.plans.pop_front() else break
   }
 
-  if run_outs > 0 { return Finding { verdict: :unsure(:out_of_turns), tried } }
+  if first_run_out is some(run) {
+    return Finding { verdict: :unsure(:out_of_turns(run)), tried }
+  }
+
   if has_unrepeatable { return Finding { verdict: :unsure(:unrepeatable), tried } }
   if frontier.blind_spot(exercise.promises) is some(doubt) {
     return Finding { verdict: :unsure(doubt), tried }
@@ -97,7 +108,7 @@ pub fn replay(exercise: Exercise, steps: [Step]) -> Finding {
   run = trials.fresh(Plan { cast: replay_cast(exercise, steps), steps })
   verdict: Verdict = match run.outcome {
     :kept => :passed(:replayed(run))
-    :out_of_turns => :unsure(:out_of_turns)
+    :out_of_turns => :unsure(:out_of_turns(run))
     :broken(_) => if trials.reproduce(run) is some(again) {
       :failed(again)
     } else {

@@ -114,7 +114,7 @@ test "after a schedule has run out, each gets 100 turns, until ten have run out"
   exercise = Exercise { ..with_a_kill, max_turns: turns }
   var machine = ToyTrials { program: locking, exercise }
   found = with Trials = edit machine { explore(exercise) }
-  expect found.verdict is :unsure(:out_of_turns) and found.tried == machine.runs.size
+  expect found.verdict is :unsure(:out_of_turns(_)) and found.tried == machine.runs.size
   expect machine.runs.filter(run => run.outcome is :out_of_turns).map(run => run.turns.size)
     == [turns] + List.filled(9, later)
   expect machine.runs.last()?.outcome == :out_of_turns
@@ -140,14 +140,14 @@ test "running out comes ahead of a failure that doesn't repeat, before it or aft
     odd_program: locking + [Op.exit_if(1, 1)],
   }
 
-  expect (with Trials = edit machine { explore(with_a_kill) }).verdict is :unsure(:out_of_turns)
+  expect (with Trials = edit machine { explore(with_a_kill) }).verdict is :unsure(:out_of_turns(_))
   expect machine.runs[odd_run - 1].outcome is :broken(_)
 }
 
 test "and ahead of a promised checkpoint that's never reached"
     with Trials = ToyTrials { program: locking, exercise: with_a_kill } {
   expect explore(Exercise { ..with_a_kill, promises: [:alone(["inside"])] }).verdict
-    is :unsure(:out_of_turns)
+    is :unsure(:out_of_turns(_))
 }
 
 test "a program with no checkpoints doesn't pass"
@@ -254,8 +254,11 @@ test "the search goes on past schedules that run out of turns, as the model's do
   expect found.tried == expected.plans.size
   expect machine.plans[..found.tried].map(plan => schedule.format(plan.steps)) == expected.plans
   expect (found.verdict is :failed(_)) == expected.has_failed
-  expect (found.verdict is :unsure(:out_of_turns))
+  expect (found.verdict is :unsure(:out_of_turns(_)))
     == (not expected.has_failed and not expected.ran_out.is_empty())
+  if found.verdict is :unsure(:out_of_turns(shown)) {
+    expect shown == toy.play(drawn.program, drawn.exercise, expected.ran_out[0])
+  }
 }
 
 fn replayed_run(machine: ToyTrials, steps: [Step]) -> Run {

@@ -5,22 +5,33 @@ import unix
 import ./board { Status }
 import ./scene { Contents, Lock, Scene }
 import ./schedule { CopyId, letter }
-import ./trial { Run }
+import ./trial { Run, Turn }
 
 // A cell is cut to about this many columns. The listing below the table shows more.
 const cell_width = 40
 
 pub fn tell(run: Run) -> Text {
-  var rows: List<List<Text>> = [row("turn", run.cast.map(who => "copy {letter(who)}"), "files")]
-  add_rows(edit rows, "", run.cast.map(_ => ""), changes(Scene {}, run.opening))
-  for index, turn in run.turns {
-    before = if index == 0 { run.opening } else { run.turns[index - 1].scene }
+  ending = run.turns.last()?.scene else run.opening
+  "{tabulate(run.cast, run.opening, run.turns)}\n{listing(ending)}"
+}
+
+// Tells at most `length` turns, with a column for each copy that has one of them.
+pub fn tell_beginning(run: Run, length: Size) -> Text {
+  turns = run.turns.first_items(length)
+  tabulate(run.cast.filter(who => turns.any(turn => turn.step.who == who)), run.opening, turns)
+}
+
+fn tabulate(cast: [CopyId], opening: Scene, turns: [Turn]) -> Text {
+  var rows: List<List<Text>> = [row("turn", cast.map(who => "copy {letter(who)}"), "files")]
+  add_rows(edit rows, "", cast.map(_ => ""), changes(Scene {}, opening))
+  for index, turn in turns {
+    before = if index == 0 { opening } else { turns[index - 1].scene }
     event = describe(turn.status, turn.scene)
-    cells: List<Text> = run.cast.map(who => if who == turn.step.who { event } else { "" })
+    cells: List<Text> = cast.map(who => if who == turn.step.who { event } else { "" })
     add_rows(edit rows, "{index + 1}", cells, changes(before, turn.scene))
   }
 
-  "{draw(rows)}\n{listing(run.turns.last()?.scene else run.opening)}"
+  draw(rows)
 }
 
 // What a copy has just done, to follow its name in a sentence.

@@ -40,3 +40,83 @@ Files at the end:
 Tried 18 schedules. This one failed again in a fresh folder.
 To run it yourself, add: --replay "A B B A A B"
 END
+
+# The budget is spent before the lost update is reached.
+limits 'schedules 7'
+examine 3 exercise looks-first
+diff - out <<'END'
+UNSURE: tried 7 schedules.
+This one was still going after 1,000 turns.
+Either the program loops forever, or the exercise needs a larger `turns`.
+
+turn | copy A         | copy B         | files
+-----+----------------+----------------+-------------
+     |                |                | counter: "0"
+1    | reaches "free" |                |
+2    | reaches "read" |                | lock: empty
+3    | is KILLED      |                |
+4    |                | reaches "busy" | tries: "B1"
+5    |                | reaches "busy" | tries: "B2"
+6    |                | reaches "busy" | tries: "B3"
+7    |                | reaches "busy" | tries: "B4"
+8    |                | reaches "busy" | tries: "B5"
+9    |                | reaches "busy" | tries: "B6"
+
+To run it yourself, add: --replay "A A kill-A B"
+END
+
+student atomic <<'END'
+i=0
+until mkdir lock 2> /dev/null; do i=$((i + 1)); echo $EXAMINER_COPY$i > tries; checkpoint busy; done
+read -r n < counter
+checkpoint read
+echo $((n + 1)) > counter
+rm -rf lock
+END
+
+limits
+examine 3 exercise atomic
+diff - out <<'END'
+UNSURE: tried 32 schedules.
+This one was still going after 1,000 turns.
+Either the program loops forever, or the exercise needs a larger `turns`.
+
+turn | copy A         | copy B         | files
+-----+----------------+----------------+---------------
+     |                |                | counter: "0"
+1    | reaches "read" |                | lock: a folder
+2    | is KILLED      |                |
+3    |                | reaches "busy" | tries: "B1"
+4    |                | reaches "busy" | tries: "B2"
+5    |                | reaches "busy" | tries: "B3"
+6    |                | reaches "busy" | tries: "B4"
+7    |                | reaches "busy" | tries: "B5"
+8    |                | reaches "busy" | tries: "B6"
+
+To run it yourself, add: --replay "A kill-A B"
+END
+
+# A replay shows the same, whether it's given those steps or more.
+sed 's/tried 32 schedules/tried 1 schedule/' out > replayed
+for steps in 'A kill-A B' 'A kill-A B B B'; do
+  examine 3 --replay "$steps" exercise atomic
+  diff replayed out
+done
+
+limits 'turns 3'
+examine 3 exercise atomic
+diff - out <<'END'
+UNSURE: tried 1 schedule.
+This one was still going after 3 turns.
+Either the program loops forever, or the exercise needs a larger `turns`.
+
+turn | copy A         | copy B         | files
+-----+----------------+----------------+---------------
+     |                |                | counter: "0"
+1    | reaches "read" |                | lock: a folder
+2    | finishes       |                | counter: "1"
+     |                |                | lock: removed
+3    |                | reaches "read" | lock: a folder
+
+To run it yourself, add: --replay "A A B"
+END
