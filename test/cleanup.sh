@@ -47,6 +47,23 @@ checkpoint inside
 END
 examine 0 --replay A exercise closing
 
+# A folder that's refused is removed too, however deep its closed folders go.
+cat > burrowing.py <<'END'
+import os
+for level in range(10_000):
+    os.mkdir("d")
+    if level % 10 == 0: os.makedirs("e/f"); os.chmod("e", 0)
+    above = os.open(".", os.O_RDONLY)
+    os.chdir("d")
+    os.fchmod(above, 0o500)
+    os.close(above)
+os.chmod(".", 0)
+END
+status=0
+(ulimit -n 1024; timeout -s KILL 30 "$PROGRAM" --with python3 exercise burrowing.py) > out 2>&1 || status=$?
+[ $status = 2 ] && [ -z "$(ls -A scratch)" ] || fail "a deep folder wasn't refused and removed"
+says 'too deep'
+
 # The signals that the examiner catches still reach a copy.
 student alarmed <<'END'
 kill -ALRM $$
