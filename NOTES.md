@@ -57,6 +57,8 @@
 - A copy counts as asleep on a lock if any of its threads or processes is, even while another works.
 - A copy seen to pass a checkpoint without permission, or a checkpoint's name of 4,096 bytes or more,
   ends the examination with code 2. So does a check that can't run or doesn't finish.
+- A file with several names counts towards the folder's size once for each. What's inside a folder that
+  the examiner has no permission to read counts towards neither limit.
 - A copy's input is empty. The last 1,024 bytes of its output are shown only if it crashes.
 - A story shows at most the first 1,024 bytes of a file, without a final newline. A longer file isn't
   read as a counter.

@@ -49,14 +49,26 @@ fn with_scratch_folder(play: fn(Path) -> Run fails Trouble | io.Error) -> Run {
   })
 }
 
-// A folder that a copy made with no permissions couldn't be removed otherwise.
+const max_levels_to_remove = 20
+
+// A folder that a copy made with no permissions couldn't be removed otherwise. Removal takes time
+// by the square of the depth, so deep folders are also moved to the top.
 fn open_up(path: Path) {
   file_details.chmod(path, 0o700)
-  folder = io.Folder.open_to_edit(path)
-  _ = folder.walk(enter: below => {
-    file_details.set_metadata(folder, below, mode: 0o700)
-    true
-  })
+  top = io.Folder.open_to_edit(path)
+  var pending: List<Text> = [""], number = 0
+  while pending.pop() is some(start) {
+    _ = top.walk(start, enter: below => {
+      name = "{start}/{below}".trim_prefix("/")
+      file_details.set_metadata(top, name, mode: 0o700)
+      if below.split('/').count() < max_levels_to_remove { return true }
+
+      while top.exists("{number}") { number += 1 }
+      top.rename_new(name, "{number}", durable: false)
+      pending.push("{number}")
+      false
+    })
+  }
 }
 
 // Whatever is still running is killed as this returns.
