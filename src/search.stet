@@ -34,6 +34,16 @@ spec fn is_in_full(plan: Plan, exercise: Exercise) -> Bool {
   not plan.is_draft and every who in 0..exercise.copies { plan.cast.has(who) }
 }
 
+spec fn has_run_out(run: Run, exercise: Exercise) -> Bool {
+  run.outcome is :out_of_turns
+    and any Trials.run(asked) returned answer {
+      answer is :ran(past)
+        and identical(past, run)
+        and is_in_full(asked, exercise)
+        and not asked.is_brief
+    }
+}
+
 pub fn explore(exercise: Exercise) -> Finding {
   claim if succeeds { 1 <= result.tried <= exercise.max_schedules }
 
@@ -48,6 +58,11 @@ pub fn explore(exercise: Exercise) -> Finding {
     every Trials.run(asked) returned _ { is_in_full(asked, exercise) }
   }
 
+  // The run that's shown for running out did run out, with every copy and all its turns.
+  claim if succeeds and result.verdict is :unsure(:out_of_turns(shown)) {
+    has_run_out(shown, exercise)
+  }
+
   var frontier = Frontier {}, tried = 0, has_unrepeatable = false
   var run_outs = 0, first_run_out: Run? = none
   var plan = Plan { cast: exercise.everyone(), steps: [] }
@@ -57,6 +72,7 @@ pub fn explore(exercise: Exercise) -> Finding {
       or first_run_out is not none
       or every Trials.run(_) returned answer { answer is :ran(past) and past.outcome is :kept }
     invariant has_unrepeatable or every Trials.run(asked) returned _ { is_in_full(asked, exercise) }
+    invariant if first_run_out is some(shown) { has_run_out(shown, exercise) }
     invariant is_in_full(plan, exercise)
       and every queued in frontier.plans { is_in_full(queued, exercise) }
 

@@ -156,6 +156,12 @@ pub fn play(edit stage: any Stage, exercise: Exercise, plan: Plan) -> Run {
   proved require every who: CopyId { stage.standing(who) is :loose }
   claim if succeeds { kills_in(result.turns) <= exercise.max_kills }
 
+  // A run is said to have run out only once it has had all its turns.
+  claim if succeeds and result.outcome is :out_of_turns {
+    result.turns.size
+      == if plan.is_brief { min(exercise.max_turns, 100) } else { exercise.max_turns }
+  }
+
   // A run's failure is one that was judged, so the claims about judging cover it.
   claim if succeeds and result.outcome is :broken(failure) {
     (last final_outcome(_, promises, _) returned outcome
