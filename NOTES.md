@@ -1,11 +1,9 @@
 # Notes
 
 ## Open questions
-- If `turns` runs out before some copy has started, the printed steps can't name that copy. Their replay
-  takes the same turns without it, so it may come to an end there, and pass or fail. With `turns 2`,
-  "A A" runs out only because B is still to start. Should such a replay run every copy?
-- With a `check`, `--replay` runs every copy, so the printed steps needn't name the one that retries.
-  It gets a column all the same, since its turns would be blank otherwise. Is that what's wanted?
+- A long wait lasts "up to `timeout`", but a copy in a loop is mostly partway round when that's up.
+  Stopped there, it would be somewhere else in each run, and failures wouldn't repeat. So it may finish
+  that lap, as the rule below says. Is that overrun acceptable?
 
 ## Rules that must always hold
 1. I'm told that my program failed only after that same schedule has failed again in a fresh folder.
@@ -19,6 +17,9 @@
 7. If any schedule ran out of turns, I'm never told PASSED, and running out is never called a failure.
 8. If my program acts the same each time, the steps printed with that UNSURE run the very schedule that
    ran out.
+9. No schedule has more long waits than the exercise allows, and no other copy moves during one.
+10. If my program just waits as long as it takes for a paused copy's lock, a long wait never makes it fail.
+11. If my exercise allows no long waits, my report is as it was.
 
 ## Other rules
 - A program that doesn't act the same each time can pass. If that made a planned step impossible, the
@@ -29,6 +30,12 @@
   can move. So a program that's slower than `patience` is tried in fewer orders.
 - Copies that have had a last chance run on during the others' last chances, and may race for a lock
   that's freed then. They're stopped again before any other turn.
+- In a long wait, a lap ends at the first checkpoint at which the copy stood in that wait. No lap begins
+  after `timeout`. One that's under way then may last `patience` in all, or `timeout` if that's less.
+  After that the copy is stopped where it is.
+- A silent copy that reaches a new checkpoint in a long wait has the others tried again, as in an
+  ordinary turn. Any other copy that goes on in one does so only by ending or changing something.
+- The laps of a long wait aren't among those that a later last chance earns the other copies.
 - The search goes on after a failure that doesn't repeat, and after a schedule that runs out of turns.
   No others are derived from that one. Every later run, even to repeat or shorten a failure, gets 100
   turns, or `turns` if that's fewer. The search stops at the tenth schedule that runs out.
@@ -37,7 +44,7 @@
 - That UNSURE shows the first schedule that ran out, which isn't repeated or shortened. So does
   `--replay`. Its steps are the shortest beginning, of one step at least, with which `--replay` takes
   all the same turns. The table has those turns and up to five more, a column for each copy that moves
-  in them, and no list of files.
+  in them, whether or not the steps name it, and no list of files.
 - Two failures are the same if both are a deadlock, both are stuck, both are a crash with the same exit
   code or signal, or both break the promise about the same file, checkpoints or command. Which copy
   crashed, how a counter is wrong and what a copy or a check printed may differ. So all uncaught Python
@@ -48,7 +55,9 @@
   fail again, the long one is shown.
 - `--replay` runs only the copies that it names, unless the exercise has a `check`. It passes over steps
   that aren't possible, and finishes the run by itself. It repeats a failure, but doesn't shorten it,
-  and doesn't look for missing checkpoints.
+  and doesn't look for missing checkpoints. Its pass has no line that counts long waits.
+- Without a `check`, a replay of that UNSURE's steps leaves out a copy that never started before `turns`
+  ran out. It takes the same turns, and may then pass or fail.
 - A copy may use the `give-up` code only once another copy has started.
 - A kill is SIGKILL. When a copy ends or is killed, so is everything that it started. A kill stops them
   all first, so none can react to another's death.
