@@ -16,11 +16,12 @@ pub type Promise =
 pub data Exercise {
   copies: CopyCount = 2,
   max_kills: Size = 0,
+  max_long_waits: Size = 0,
   max_schedules: Positive = 200,
   max_turns: Positive = 1000,
   // How long a copy may run without a checkpoint before another gets a turn.
   patience: Duration = 1s,
-  // How long a waiting copy is given once no other can move.
+  // How long a waiting copy is given in a long wait, or once no other can move.
   timeout: Duration = 3s,
   // The exit code by which a copy says that it found the lock taken, and did nothing.
   give_up_code: u8? = none,
@@ -36,10 +37,11 @@ pub fn Exercise.holds_for_fewer_copies(self) -> Bool {
 }
 
 pub table Problem | message: Str {
-  unknown_word    | "a line begins with copies, kills, schedules, turns, patience, timeout, give-up, file or promise"
+  unknown_word    | "a line begins with copies, kills, long-waits, schedules, turns, patience, timeout, give-up, file or promise"
   unknown_promise | "a promise is count, gone, alone or check"
   bad_copies      | "expected a number of copies from 1 to 26"
   bad_kills       | "expected a number of kills, 0 or more"
+  bad_long_waits  | "expected a number of long waits, 0 or more"
   not_positive    | "expected a whole number, 1 or more"
   bad_duration    | "expected a length of time, such as 500ms or 2s"
   bad_exit_code   | "expected an exit code from 1 to 255"
@@ -78,7 +80,8 @@ fn Exercise.add_line(edit self, line: Str) {
   (word, rest) = first_word(line)
   match word {
     "copies" => @copies = CopyCount.of(number(rest, :bad_copies)) else fail Problem.bad_copies
-    "kills" => @max_kills = Size.of(number(rest, :bad_kills)) else fail Problem.bad_kills
+    "kills" => @max_kills = allowance(rest, :bad_kills)
+    "long-waits" => @max_long_waits = allowance(rest, :bad_long_waits)
     "schedules" => @max_schedules = positive(rest)
     "turns" => @max_turns = positive(rest)
     "patience" => @patience = duration(rest)
@@ -128,6 +131,10 @@ fn first_word(text: Str) -> (Str, Str) {
 }
 
 fn number(text: Str, problem: Problem) -> Int { text.to_int() else fail problem }
+
+fn allowance(text: Str, problem: Problem) -> Size {
+  Size.of(number(text, problem)) else fail problem
+}
 
 fn positive(text: Str) -> Positive {
   Positive.of(number(text, :not_positive)) else fail Problem.not_positive

@@ -3,6 +3,7 @@ test "reads every kind of line" {
     # A comment
     copies 3
     kills\t1
+    long-waits 2
 
     schedules 40
     turns 90
@@ -21,6 +22,7 @@ test "reads every kind of line" {
   expect parse(text) == Exercise {
     copies: 3,
     max_kills: 1,
+    max_long_waits: 2,
     max_schedules: 40,
     max_turns: 90,
     patience: 200ms,
@@ -37,6 +39,7 @@ test "reads every kind of line" {
 }
 
 expect parse("\u{feff}promise gone lock\r\n") == Exercise { promises: [:gone("lock")] }
+expect parse("long-waits 0\npromise gone lock") == parse("promise gone lock")
 expect parse("copies 2") fails Invalid.no_promise
 expect parse("file n 0\npromise count n\nfile n 1") fails Invalid.line(3, :counted_already)
 
@@ -46,6 +49,9 @@ test "names the line and the mistake" {
     ("copies 0", :bad_copies),
     ("copies 27", :bad_copies),
     ("kills -1", :bad_kills),
+    ("long-waits -1", :bad_long_waits),
+    ("long-waits few", :bad_long_waits),
+    ("long-waits", :bad_long_waits),
     ("schedules 0", :not_positive),
     ("turns 99999999999999999999", :not_positive),
     ("patience 0s", :bad_duration),
