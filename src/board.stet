@@ -2,7 +2,8 @@
 //
 // Only one copy runs at a time. One that can't get on is set aside as waiting, and is tried again
 // when what it may be waiting for has changed. Once nobody else can move, it gets a last chance.
-// If it then goes on by itself, the others may too, so they're tried again.
+// If it then goes on by itself, the others may too, so they're tried again. While another copy is
+// paused it may be given a long wait, which is an ordinary turn as far as the others are concerned.
 import ./exercise { Exercise }
 import ./scene { Scene }
 import ./schedule { CopyId, Step }
@@ -79,6 +80,7 @@ pub type Board {
   pub readonly statuses: Statuses,
   pub readonly scene: Scene,
   pub readonly max_kills: Size,
+  pub readonly long_waits_left: Size,
   pub readonly give_up_code: u8?,
   // Where each copy has been since another last changed anything.
   visits: List<Visit> = [],
@@ -117,7 +119,13 @@ pub fn Board.new(exercise: Exercise, cast: [CopyId], take scene: Scene) -> Board
     statuses.push(if cast.has(who) { :unstarted } else { :absent })
   }
 
-  Board { statuses, scene, max_kills: exercise.max_kills, give_up_code: exercise.give_up_code }
+  Board {
+    statuses,
+    scene,
+    max_kills: exercise.max_kills,
+    long_waits_left: exercise.max_long_waits,
+    give_up_code: exercise.give_up_code,
+  }
 }
 
 // Only the copies with the highest priority may go, and never one with 0. A copy that's asleep on a
@@ -146,6 +154,9 @@ pub fn Board.allows(self, step: Step) -> Bool {
     :go => own.priority() > 0 and @statuses.all(status => status.priority() <= own.priority())
     :kill => own is :paused(_) | :waiting(:circling(_), :due | :last_chance)
       and @statuses.count(status => status is :killed) < @max_kills
+    :long_wait => own is :waiting(_, :last_chance | :spent)
+      and @long_waits_left > 0
+      and @statuses.any(status => status is :paused(_))
   }
 }
 
@@ -190,8 +201,14 @@ pub fn Board.are_all_waiting(self) -> Bool {
     and not @statuses.any(status => status is :paused(_) | :waiting(_, :due))
 }
 
-// Records a turn, and the scene that it left.
-pub fn Board.record(edit self, who: CopyId, report: Report, scene: Scene) {
+// Records a turn, or one of the reports in a long wait, and the scene that it left.
+pub fn Board.record(
+  edit self,
+  who: CopyId,
+  report: Report,
+  scene: Scene,
+  is_long_wait: Bool = false,
+) {
   claim @statuses[who].tells(report, @give_up_code) and identical(@scene, scene)
   claim @has_moved_only(who, old self)
 
@@ -212,7 +229,6 @@ pub fn Board.record(edit self, who: CopyId, report: Report, scene: Scene) {
     @visits.push_unique(Visit { who, checkpoint, scene: @scene })
   }
 
-  if report is :checkpoint(checkpoint) { @arrivals.increment((who, checkpoint)) }
   status: Status = match report {
     :checkpoint(checkpoint) if @is_circle(Visit { who, checkpoint, scene }) =>
       :waiting(:circling(checkpoint), :last_chance)
@@ -225,18 +241,38 @@ pub fn Board.record(edit self, who: CopyId, report: Report, scene: Scene) {
     :signaled(number) => :signaled(number)
   }
 
-  if @statuses[who] is :waiting(:circling(_), :last_chance) and status is :paused(_) {
+  // The laps of a long wait earn the others nothing, even if a last chance later ends the loop.
+  if report is :checkpoint(checkpoint) and (status is :paused(_) or not is_long_wait) {
+    @arrivals.increment((who, checkpoint))
+  }
+
+  is_last_chance = @statuses[who] is :waiting(_, :last_chance) and not is_long_wait
+  if is_last_chance and @statuses[who] is :waiting(:circling(_), _) and status is :paused(_) {
     @learn_laps(who)
   }
 
-  @end_turn(who, status, scene, has_ended: report is :exited(_) | :signaled(_))
+  if not is_long_wait { @count_turn(who) }
+  @end_turn(
+    who,
+    status,
+    scene,
+    has_ended: report is :exited(_) | :signaled(_),
+    is_last_chance: is_last_chance,
+  )
+}
+
+// A long wait is one turn, however many reports it has.
+pub fn Board.begin_long_wait(edit self, who: CopyId) {
+  @long_waits_left -= 1
+  @count_turn(who)
 }
 
 pub fn Board.record_kill(edit self, who: CopyId, scene: Scene) {
   claim @statuses[who] is :killed and identical(@scene, scene)
   claim @has_moved_only(who, old self)
 
-  @end_turn(who, :killed, scene, has_ended: true)
+  @count_turn(who)
+  @end_turn(who, :killed, scene, has_ended: true, is_last_chance: false)
 }
 
 // Has no effect on a copy that isn't waiting.
@@ -247,8 +283,8 @@ pub fn Board.set_retry(edit self, who: CopyId, retry: Retry) {
 }
 
 fn Board.is_circle(self, visit: Visit) -> Bool {
-  laps = @arrivals.get((visit.who, visit.checkpoint)) else 0
-  laps > (@known_laps.get(visit.checkpoint) else 0) and @visits.has(visit)
+  earlier_laps = @arrivals.get((visit.who, visit.checkpoint)) else 0
+  earlier_laps >= (@known_laps.get(visit.checkpoint) else 0) and @visits.has(visit)
 }
 
 // The copy has left its loop unaided, so the others may go round as often. But after a kill it has
@@ -267,7 +303,14 @@ fn Board.may_give_up(self, who: CopyId, code: Int) -> Bool {
   }
 }
 
-fn Board.end_turn(edit self, who: CopyId, status: Status, scene: Scene, has_ended: Bool) {
+fn Board.end_turn(
+  edit self,
+  who: CopyId,
+  status: Status,
+  scene: Scene,
+  has_ended: Bool,
+  is_last_chance: Bool,
+) {
   // An ending is news even if no file changed, as a lock file may name a process that's now gone.
   is_news = has_ended or scene != @scene
   if is_news { @visits.retain(visit => visit.who == who) }
@@ -279,8 +322,7 @@ fn Board.end_turn(edit self, who: CopyId, status: Status, scene: Scene, has_ende
     and now == was
 
   // The time that ended this copy's wait has passed for the others too.
-  has_gone_on =
-    @statuses[who] is :waiting(_, :last_chance) | :waiting(:silent, _) and status is :paused(_)
+  has_gone_on = (is_last_chance or @statuses[who] is :waiting(:silent, _)) and status is :paused(_)
   for other in 0..@statuses.size {
     :waiting(wait, _) = @statuses[other] else continue
     is_due = match wait {
@@ -294,6 +336,9 @@ fn Board.end_turn(edit self, who: CopyId, status: Status, scene: Scene, has_ende
 
   @statuses[who] = status
   @scene = scene
+}
+
+fn Board.count_turn(edit self, who: CopyId) {
   @streak = if who == @latest { @streak + 1 } else { 1 }
   @latest = who
 }

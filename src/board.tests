@@ -90,3 +90,55 @@ test "a loop that one copy has left isn't a wait for the next, unless there was 
   board.record(1, :checkpoint("lap"), empty)
   expect board.statuses[1] is :waiting(_, _)
 }
+
+fn with_long_waits() -> Board {
+  Board(Exercise { copies: 3, max_kills: 1, max_long_waits: 2 }, [0, 1, 2], empty)
+}
+
+fn Board.wait_long(edit self, who: CopyId, reports: [Report]) {
+  @begin_long_wait(who)
+  for report in reports { @record(who, report, empty, is_long_wait: true) }
+}
+
+test "long waits come after the kills, and run out" {
+  var board = with_long_waits()
+  board.record(0, :checkpoint("read"), empty)
+  board.record(1, :blocked(7), empty)
+  board.record(2, :silent, empty)
+  expect board.offers() == "A kill-A wait-C wait-B"
+  board.wait_long(1, [:blocked(7)])
+  expect board.offers() == "A kill-A wait-B wait-C"
+  board.wait_long(1, [:blocked(7)])
+  expect board.offers() == "A kill-A"
+}
+
+test "a long wait needs a copy that isn't due, and another that's paused and not waiting" {
+  var board = with_long_waits()
+  retry = each(Retry.all)
+  is_holder_waiting = each(true, false)
+  board.record(0, :checkpoint("read"), empty)
+  if is_holder_waiting { board.record(0, :checkpoint("read"), empty) }
+  board.record(1, :silent, empty)
+  board.set_retry(1, retry)
+  expect board.offers().contains("wait-") == (retry is not :due and not is_holder_waiting)
+}
+
+test "going on in a long wait wakes the others only if it would in an ordinary turn" {
+  report = each(Report.silent, Report.blocked(7), Report.checkpoint("busy"))
+  var board = with_long_waits()
+  board.record(0, :checkpoint("read"), empty)
+  for who in [1, 1, 2, 2] { board.record(who, report, empty) }
+  board.wait_long(1, [:checkpoint("out")])
+  expect (board.statuses[2] is :waiting(_, :due)) == (report is :silent)
+}
+
+test "the laps of a long wait earn the others none, whenever the loop ends" {
+  ends_in_last_chance = each(true, false)
+  var board = with_long_waits()
+  board.record(0, :checkpoint("read"), empty)
+  for who in [1, 1, 2, 2] { board.record(who, :checkpoint("lap"), empty) }
+  board.wait_long(1, List.filled(5, Report.checkpoint("lap")))
+  board.record(1, :checkpoint("out"), empty, is_long_wait: not ends_in_last_chance)
+  board.record(2, :checkpoint("lap"), empty)
+  expect board.statuses[2] is :waiting(_, _)
+}

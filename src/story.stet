@@ -26,12 +26,18 @@ fn tabulate(cast: [CopyId], opening: Scene, turns: [Turn]) -> Text {
   add_rows(edit rows, "", cast.map(_ => ""), changes(Scene {}, opening))
   for index, turn in turns {
     before = if index == 0 { opening } else { turns[index - 1].scene }
-    event = describe(turn.status, turn.scene)
+    event = describe_turn(turn)
     cells: List<Text> = cast.map(who => if who == turn.step.who { event } else { "" })
     add_rows(edit rows, "{index + 1}", cells, changes(before, turn.scene))
   }
 
   draw(rows)
+}
+
+fn describe_turn(turn: Turn) -> Text {
+  if turn.step.action is not :long_wait { return describe(turn.status, turn.scene) }
+  if turn.status is :waiting(_, _) { return "after a long wait, still waits" }
+  "after a long wait, {describe(turn.status, turn.scene)}"
 }
 
 // What a copy has just done, to follow its name in a sentence.

@@ -27,6 +27,13 @@ test "a wait for a lock, and a kill that frees it" {
     """
 }
 
+test "a long wait that gets nowhere, and one that times out" {
+  (first, words) = each((Op.read, "still waits"), (Op.lose_patience, `reaches "read"`))
+  exercise = Exercise { ..counting, max_long_waits: 1 }
+  run = toy.play([first, Op.flock(0)] + increment, exercise, "A B wait-B")
+  expect tell(run).lines()[5] == "3    |                | after a long wait, {words} |"
+}
+
 test "removing a locked file doesn't unlock it" {
   held = Lock { holder: 0, inode: 1, name: "lock" }
   var before = Scene { locks: [held] }

@@ -26,6 +26,8 @@ pub type Op =
   | sleep(Duration)
   | log_forever
   | follow(leader: CopyId)  // The others wait here until the leader has come by.
+  | lose_patience  // From here on, a wait for a lock times out, and the copy carries on without it.
+  | go_back_if_locked(ops: Size)
 
 data Process {
   at: Size = 0,
@@ -33,7 +35,13 @@ data Process {
   standing: Standing = :loose,
   wakes_at: MonotonicTime? = none,
   is_left_running: Bool = false,
+  is_impatient: Bool = false,
+  tries: Int = 0,
 }
+
+// An impatient copy waits this long for a flock, and tries this often to make the folder.
+const flock_timeout = 2s
+const max_tries = 30
 
 type Processes = List<Process> where it.size == 26
 
@@ -77,14 +85,19 @@ fn Toy.run(edit self, who: CopyId, deadline: MonotonicTime) -> Report {
       :write => @counter = @processes[who].value + 1
       :flock(_) | :flock_crossed(_) => {
         lock = @wanted(who) else panic("it's at a flock")
-        if @holders[lock] is some(holder) and holder != who { return :blocked(lock) }
-        @holders[lock] = who
+        if @holders[lock] is some(holder) and holder != who {
+          times_out = @processes[who].is_impatient and Clock.monotonic() + flock_timeout <= deadline
+          if not times_out { return :blocked(lock) }
+        } else {
+          @holders[lock] = who
+        }
       }
       :unlock_all => @release(who)
-      :mkdir(announces) if @has_lock_folder => return if announces {
-        :checkpoint("busy")
-      } else {
-        :silent
+      :mkdir(announces) if @has_lock_folder => {
+        @processes[who].tries += 1
+        if not @processes[who].is_impatient or @processes[who].tries < max_tries {
+          return if announces { :checkpoint("busy") } else { :silent }
+        }
       }
       :mkdir_noting_retries if @has_lock_folder => {
         @log_lines += 1
@@ -98,6 +111,11 @@ fn Toy.run(edit self, who: CopyId, deadline: MonotonicTime) -> Report {
       }
       :follow(leader) => if who != leader and @processes[leader].at <= @processes[who].at {
         return :checkpoint("following")
+      }
+      :lose_patience => @processes[who].is_impatient = true
+      :go_back_if_locked(ops) => if @has_lock_folder {
+        @processes[who].at -= ops
+        continue
       }
       :log_forever => return :silent
       :sleep(length) => {
@@ -119,6 +137,8 @@ fn Toy.run(edit self, who: CopyId, deadline: MonotonicTime) -> Report {
 fn Toy.has_stopped_all_but(self, who: CopyId) -> Bool {
   every other, process in @processes { other == who or not process.is_left_running }
 }
+
+pub fn Toy.has_stopped_all(self) -> Bool { not @processes.any(process => process.is_left_running) }
 
 pub Toy is Stage {
   spec fn standing(self, who: CopyId) -> Standing { @processes[who].standing }

@@ -283,16 +283,47 @@ fn take_turn(
   }
 
   freeze_waiters(edit stage, edit state)
-  if step.action is :kill {
-    stage.kill(who)
-    state.record_kill(who, stage.look())
-  } else {
-    contested = state.scene.locks.filter(lock => lock.holder != who).map(lock => lock.inode)
-    report = stage.advance(who, exercise.patience, contested)
+  match step.action {
+    :go => {
+      contested = state.scene.locks.filter(lock => lock.holder != who).map(lock => lock.inode)
+      report = stage.advance(who, exercise.patience, contested)
 
-    // Left running, it would race the copy that frees its lock, and the run wouldn't repeat.
+      // Left running, it would race the copy that frees its lock, and the run wouldn't repeat.
+      if report is :blocked(_) | :silent { stage.freeze(who) }
+      state.record(who, report, stage.look())
+    }
+    :kill => {
+      stage.kill(who)
+      state.record_kill(who, stage.look())
+    }
+    :long_wait => give_long_wait(edit stage, edit state, who, exercise)
+  }
+}
+
+// Lets a waiting copy run for the exercise's whole `timeout`, even in a draft.
+//
+// A copy that's in a loop is given time to finish its last lap. Otherwise it would be left
+// somewhere else each time, and the run wouldn't repeat.
+fn give_long_wait(edit stage: any Stage, edit state: Board, who: CopyId, exercise: Exercise) {
+  state.begin_long_wait(who)
+  var now = Clock.monotonic(), lap_start = copy state.statuses[who]
+  deadline = now + exercise.timeout
+  var cutoff = deadline
+  loop {
+    report = stage.advance(who, cutoff - now, [])
     if report is :blocked(_) | :silent { stage.freeze(who) }
-    state.record(who, report, stage.look())
+    state.record(who, report, stage.look(), is_long_wait: true)
+    :waiting(:circling(checkpoint), _) = state.statuses[who] else return
+    if judge.after_turn(exercise.promises, state.statuses) is not none { return }
+
+    now = Clock.monotonic()
+    if lap_start.checkpoint() is none { lap_start = state.statuses[who] }
+    if lap_start.checkpoint() == checkpoint {
+      if now >= deadline { return }
+      cutoff = max(deadline, now + min(exercise.patience, exercise.timeout))
+    } else if now >= cutoff {
+      return
+    }
   }
 }
 

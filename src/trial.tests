@@ -43,6 +43,77 @@ test "a copy is seen inside even in the middle of its last chance" {
   expect schedule.format(run.steps()) == "A A A B B A"
 }
 
+const with_long_waits = Exercise { ..counting, max_long_waits: 2, timeout: 1m }
+
+fn each_way_to_wait() -> Op { each(Op.flock(0), Op.mkdir(true), Op.mkdir(false)) }
+
+test "a long wait lets a copy rob a paused holder, even in a draft" {
+  (lock, timeout) = each((Op.flock(0), 3s), (Op.mkdir(true), 1m))
+  var machine = Toy([Op.lose_patience, lock] + increment)
+  plan = Plan {
+    cast: [0, 1],
+    steps: schedule.parse("A B B wait-B", 2),
+    is_draft: each(true, false),
+  }
+
+  run = play(edit machine, Exercise { ..with_long_waits, timeout }, plan)
+  expect run.outcome == :broken(:miscounted("counter", 2, 2))
+
+  // B carries on, since all its laps were one turn.
+  expect schedule.format(run.steps()).ends_with("B wait-B B A")
+}
+
+test "a copy that still waits may have another long wait, and then gets the lock" {
+  program = [each_way_to_wait()] + increment + [Op.rmdir]
+  run = toy.play(program, with_long_waits, "A B B wait-B wait-B wait-B")
+  expect run.outcome == :kept and schedule.format(run.steps()).ends_with(" B wait-B wait-B A B B")
+}
+
+test "or still has its last chance" {
+  program = [Op.mkdir(false)] + increment
+  run = toy.play(program, Exercise { ..with_long_waits, max_kills: 1 }, "A B wait-B kill-A")
+  expect run.outcome == :broken(:stuck) and schedule.format(run.steps()) == "A B wait-B kill-A B B"
+}
+
+test "a long wait lasts for the timeout, and no longer" {
+  (length, status) =
+    each((1m, Status.paused("awake")), (62s, Status.waiting(:silent, :last_chance)))
+  program: List<Op> = [:checkpoint_of(0, "start"), :sleep(length), :checkpoint("awake")]
+  expect toy.play(program, with_long_waits, "A B wait-B").turns[2].status == status
+}
+
+const three_point_loop: List<Op> = [
+  :checkpoint("one"),
+  :checkpoint("two"),
+  :checkpoint("three"),
+  :go_back_if_locked(3),
+  :mkdir(true),
+  :checkpoint("locked"),
+  :rmdir,
+]
+
+// The toy takes a second from one checkpoint to the next.
+test "a long wait ends where its lap began, wherever the time runs out" {
+  exercise = Exercise { ..with_long_waits, patience: 5s, timeout: 1s * each(3..10) }
+  run = toy.play(three_point_loop, exercise, "A A A A B B B B wait-B")
+  expect run.turns[8].step.action is :long_wait
+  expect run.turns[8].status == :waiting(:circling("one"), :last_chance)
+}
+
+test "unless that lap takes longer than the patience" {
+  exercise = Exercise { ..with_long_waits, patience: 2s, timeout: 4s }
+  run = toy.play(three_point_loop, exercise, "A A A A B B B B wait-B")
+  expect run.turns[8].status == :waiting(:circling("three"), :last_chance)
+}
+
+test "a copy is seen inside in the middle of its long wait" {
+  exercise = Exercise { ..with_long_waits, promises: [:alone(["two", "inside"])] }
+  program = three_point_loop[..6] + [Op.checkpoint("inside")]
+  run = toy.play(program, exercise, "A A A A B B B B A wait-B")
+  expect run.outcome == :broken(:not_alone(["two", "inside"]))
+  expect schedule.format(run.steps()) == "A A A A B B B B A wait-B"
+}
+
 type OneOfThree = Int where 0 <= it < 3
 
 fn outcome_of(
@@ -53,7 +124,8 @@ fn outcome_of(
 ) -> Outcome {
   var machine = Toy(program)
   plan = Plan { cast: [0, 1, 2], steps: steps.map(((who, action)) => Step { who, action }) }
-  play(edit machine, Exercise { ..counting, copies: 3, max_kills, timeout }, plan).outcome
+  exercise = Exercise { ..counting, copies: 3, max_kills, max_long_waits: 3, timeout }
+  play(edit machine, exercise, plan).outcome
 }
 
 test "no schedule fails a program that takes its locks in order" (
@@ -94,4 +166,28 @@ test "copies that hang are called stuck or deadlocked, however the others wait" 
 
   expect outcome_of([Op.checkpoint("start")] + program + [Op.log_forever], 1, steps)
     is :broken(:stuck | :deadlocked)
+}
+
+// Every pick is a step that's possible, so long waits come up often.
+test "long waits move no other copy, leave none running, and never fail a patient one" (
+  picks: [u8; 20],
+) {
+  var machine = Toy([each_way_to_wait(), Op.sleep(each(0s, 10s))] + increment + [Op.rmdir])
+  exercise = Exercise { ..with_long_waits, copies: 3 }
+  var state = Board(exercise, [0, 1, 2], machine.look()), turns = 0, long_waits = 0
+  while not state.choices().is_empty() {
+    step = state.choices()[Int(picks.get(turns) else 0) % state.choices().size]
+    before = copy state.statuses
+    take_turn(edit machine, edit state, step, exercise, exercise.timeout)
+    turns += 1
+    if step.action is :long_wait {
+      long_waits += 1
+      expect machine.has_stopped_all()
+      for other in 0..3 {
+        expect other == step.who or state.statuses[other].checkpoint() == before[other].checkpoint()
+      }
+    }
+  }
+
+  expect long_waits <= 2 and final_outcome(machine, exercise.promises, state) == :kept
 }
