@@ -32,11 +32,18 @@ pub fn write(finding: Finding, exercise: Exercise) -> Text {
 
   tried = finding.tried.with_noun("schedule", "schedules")
   match finding.verdict {
-    :passed(coverage) =>
-      "PASSED: tried {tried}, and every promise was kept.\n{explain_coverage(coverage)}"
+    :passed(coverage) => {
+      details = count_long_waits(finding, exercise) + explain_coverage(coverage)
+      "PASSED: tried {tried}, and every promise was kept.\n{details}"
+    }
     :failed(again) => explain_failure(again, tried)
     :unsure(doubt) => "UNSURE: tried {tried}.\n{explain_doubt(doubt, exercise)}\n"
   }
+}
+
+fn count_long_waits(finding: Finding, exercise: Exercise) -> Text {
+  if exercise.max_long_waits == 0 or finding.verdict is :passed(:replayed(_)) { return "" }
+  "Long waits were tried in {finding.with_long_waits.with_commas()} of them.\n"
 }
 
 fn explain_coverage(coverage: Coverage) -> Text {

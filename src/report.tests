@@ -6,6 +6,27 @@ test "a pass states its count" (tried: exercise.Positive) {
   expect text.replace(",", "").starts_with("PASSED: tried {tried} schedule")
 }
 
+test "a search's pass counts the schedules with long waits, if any are allowed" {
+  (allowed, budget, line) = each(
+    (0, 200, "The examiner has no others to try."),
+    (1, 3, "Long waits were tried in 0 of them."),
+    (1, 200, "Long waits were tried in 2 of them."),
+    (2, 200, "Long waits were tried in 4 of them."),
+  )
+  exercise = Exercise { ..counting, max_long_waits: allowed, max_schedules: budget }
+  var machine = ToyTrials { program: [toy.Op.flock(0)] + increment, exercise }
+  text = write(with Trials = edit machine { search.explore(exercise) }, exercise)
+  expect text.lines()[1] == line
+}
+
+test "a replay's doesn't" {
+  exercise = Exercise { ..counting, max_long_waits: 1 }
+  var machine = ToyTrials { program: [toy.Op.flock(0)] + increment, exercise }
+  found = with Trials = edit machine { search.replay(exercise, schedule.parse("A B wait-B", 2)) }
+  text = write(found, exercise)
+  expect text.lines()[1] == "Its steps were: A B wait-B A B B"
+}
+
 test "a failure has its story, and a way to run it again"
     with Trials = ToyTrials { program: increment } {
   lines = write(search.explore(counting), counting).lines().map(line => copy line)

@@ -27,8 +27,9 @@ pub type Doubt =
 
 pub type Verdict = passed(Coverage) | failed(Reproduced) | unsure(Doubt)
 
-// `tried` leaves out the runs that only repeat or shorten a failure.
-pub data Finding { verdict: Verdict, tried: Int }
+// `tried` leaves out the runs that only repeat or shorten a failure. `with_long_waits` is how many
+// of a search's schedules had a long wait.
+pub data Finding { verdict: Verdict, tried: Int, with_long_waits: Int = 0 }
 
 spec fn is_in_full(plan: Plan, exercise: Exercise) -> Bool {
   not plan.is_draft and every who in 0..exercise.copies { plan.cast.has(who) }
@@ -63,7 +64,7 @@ pub fn explore(exercise: Exercise) -> Finding {
     has_run_out(shown, exercise)
   }
 
-  var frontier = Frontier {}, tried = 0, has_unrepeatable = false
+  var frontier = Frontier {}, tried = 0, with_long_waits = 0, has_unrepeatable = false
   var run_outs = 0, first_run_out: Run? = none
   var plan = Plan { cast: exercise.everyone(), steps: [] }
   loop {
@@ -79,6 +80,7 @@ pub fn explore(exercise: Exercise) -> Finding {
     plan.is_brief = first_run_out is not none
     run = trials.fresh(plan)
     tried += 1
+    if run.turns.any(turn => turn.step.action is :long_wait) { with_long_waits += 1 }
     match run.outcome {
       :kept => {}
       :out_of_turns => {
@@ -87,7 +89,7 @@ pub fn explore(exercise: Exercise) -> Finding {
       }
       :broken(_) => {
         if trials.reproduce(run) is some(again) {
-          return Finding { verdict: :failed(shorten(again, exercise)), tried }
+          return Finding { verdict: :failed(shorten(again, exercise)), tried, with_long_waits }
         }
 
         has_unrepeatable = true
@@ -103,15 +105,18 @@ pub fn explore(exercise: Exercise) -> Finding {
   }
 
   if first_run_out is some(run) {
-    return Finding { verdict: :unsure(:out_of_turns(run)), tried }
+    return Finding { verdict: :unsure(:out_of_turns(run)), tried, with_long_waits }
   }
 
-  if has_unrepeatable { return Finding { verdict: :unsure(:unrepeatable), tried } }
+  if has_unrepeatable {
+    return Finding { verdict: :unsure(:unrepeatable), tried, with_long_waits }
+  }
+
   if frontier.blind_spot(exercise.promises) is some(doubt) {
-    return Finding { verdict: :unsure(doubt), tried }
+    return Finding { verdict: :unsure(doubt), tried, with_long_waits }
   }
 
-  Finding { verdict: :passed(frontier.coverage()), tried }
+  Finding { verdict: :passed(frontier.coverage()), tried, with_long_waits }
 }
 
 pub fn replay(exercise: Exercise, steps: [Step]) -> Finding {

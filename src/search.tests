@@ -28,7 +28,7 @@ test "every kill is tried"
 }
 
 test "a race is found and run again" with Trials = ToyTrials { program: increment } {
-  expect explore(counting) is Finding { verdict: :failed(_), tried: 3 }
+  expect explore(counting) is Finding { verdict: :failed(_), tried: 3, with_long_waits: 0 }
   expect Trials.run.calls.count(call => not call.args.plan.is_draft) == 4
   expect Trials.runs[2] == Trials.runs[3]
 }
@@ -184,10 +184,11 @@ fn toy_for(case: model.Case, budget: Int) -> ToyTrials {
   })
 
   ToyTrials {
-    program,
+    program: if case.is_impatient { [Op.lose_patience] + program } else { program },
     exercise: Exercise {
       copies: case.copies,
       max_kills: case.kills,
+      max_long_waits: case.long_waits,
       max_schedules: budget,
       promises,
     },
@@ -261,6 +262,32 @@ test "the search goes on past schedules that run out of turns, as the model's do
   }
 }
 
+test "long waits are tried, counted and judged as the model's are" (seed: u32) {
+  var rng = random.new(seed)
+  var case = model.Case { ..model.draw(edit rng), long_waits: 1 + rng.below(2) }
+
+  // Most drawn programs would fail before their first long wait.
+  if not case.ops.has(:make_folder) { case.ops.insert(0, :lock(0)) } else { case.kills = 0 }
+  impatient = model.Case { ..case, is_impatient: true }
+  case.is_impatient =
+    rng.below(2) == 0 and not impatient.can_have(:stuck) and not impatient.can_have(:deadlocked)
+
+  var machine = toy_for(case, 120)
+  machine.exercise.timeout = patient.timeout
+  exercise = copy machine.exercise
+  found = with Trials = edit machine { explore(exercise) }
+  expected = case.search(exercise.max_schedules, exercise.max_turns)
+
+  expect machine.plans[..found.tried].map(plan => schedule.format(plan.steps)) == expected.plans
+  expect found.with_long_waits == expected.plans.count(plan => plan.contains("wait-"))
+  if found.verdict is :failed(again) {
+    expect case.fault_after(schedule.format(again.run.steps())) is some(fault)
+      and fault_of(again.failure) == fault
+  } else {
+    expect found.verdict is :passed(_) and not expected.has_failed
+  }
+}
+
 fn replayed_run(machine: ToyTrials, steps: [Step]) -> Run {
   var provider = copy machine
   _ = with Trials = edit provider { replay(machine.exercise, steps) }
@@ -297,11 +324,14 @@ test "a replay of the beginning takes the same turns, and none of a shorter one 
     machine.program.insert(rng.below(machine.program.size + 1), wait)
   }
 
+  machine.exercise.max_long_waits = rng.below(3)
   copies = machine.exercise.copies
-  planned = List.filled_by(rng.below(12), _ => Step {
-    who: rng.below(copies),
-    action: if rng.below(4) == 0 { :kill } else { :go },
-  })
+  planned = List
+    .filled_by(rng.below(12), _ => Step {
+      who: rng.below(copies),
+      action: if rng.below(4) == 0 { :kill } else { :go },
+    })
+    .flat_map(step => [step, Step { ..step, action: :long_wait }].list())
 
   run = if rng.below(2) == 0 {
     replayed_run(machine, planned)

@@ -22,6 +22,10 @@ pub data Case {
   promises_gone: Bool,
   // Each failure to make the folder changes a file, so a copy can retry forever.
   notes_retries: Bool = false,
+  long_waits: Int = 0,
+  // In a long wait, a copy carries on without whatever it has to wait for. It would in a last
+  // chance too, which isn't modeled, so such a case mustn't be able to get stuck or deadlocked.
+  is_impatient: Bool = false,
 }
 
 pub type Fault = not_alone | deadlocked | stuck | miscounted | left_behind
@@ -140,13 +144,18 @@ pub fn Case.search(self, budget: Int, turns: Int) -> Search {
   search
 }
 
-// Kills come last. The same copy carries on, for up to 20 turns, or else the next in the ring.
+// Kills come next to last, and long waits last. The same copy carries on, for up to 20 turns, or
+// else the next in the ring.
 fn in_order(choices: [Text], past: [Text]) -> List<Text> {
   latest = mover_of(past.last() else "A")
   is_tired = past.size >= 20 and past.last_items(20).all(step => mover_of(step) == latest)
   first = if is_tired { latest + 1 } else { latest }
   choices.sorted_by(
-    step => (step.starts_with("kill-"), (mover_of(step) - first).floor_mod(letters.size))
+    step => (
+      step.starts_with("wait-"),
+      step.starts_with("kill-"),
+      (mover_of(step) - first).floor_mod(letters.size),
+    )
   )
 }
 
@@ -166,14 +175,22 @@ type State =
   | killed
 
 // A copy that's set aside gets no turn until what it waits for has changed.
-data Player { state: State = :unstarted, at: Int = 0, number: Int = 0, is_set_aside: Bool = false }
+data Player {
+  state: State = :unstarted,
+  at: Int = 0,
+  number: Int = 0,
+  is_set_aside: Bool = false,
+  is_circling: Bool = false,
+}
 
 data Shared { counter: Int = 0, holders: [Int?; 2] = [none, none], has_folder: Bool = false }
-data World { case: Case, players: List<Player>, shared: Shared = Shared {} }
+data World { case: Case, players: List<Player>, shared: Shared = Shared {}, long_waits: Int = 0 }
 
 fn World.new(case: Case) -> World { World { case, players: List.filled(case.copies, Player {}) } }
 
 fn Player.is_live(self) -> Bool { @state is not :absent | :finished | :killed }
+
+fn Player.is_paused(self) -> Bool { @state is :paused(_) | :retrying and not @is_circling }
 
 fn World.count(self, state: State) -> Int { @players.count(player => player.state == state) }
 
@@ -185,6 +202,12 @@ fn World.choices(self) -> List<Text> {
     if player.is_live() and not player.is_set_aside { steps.push(letters[who]) }
     if player.state is :paused(_) | :retrying and @count(:killed) < @case.kills {
       steps.push("kill-{letters[who]}")
+    }
+
+    if player.is_set_aside
+        and @long_waits < @case.long_waits
+        and @players.any(other => other.is_paused()) {
+      steps.push("wait-{letters[who]}")
     }
   }
 
@@ -206,7 +229,10 @@ fn World.take_step(edit self, step: Str) {
   who = mover_of(step)
   if not @players[who].is_live() { panic("a copy that has ended takes no step") }
   before = @shared
-  state = if step.starts_with("kill-") { State.killed } else { @run(who) }
+  is_long_wait = step.starts_with("wait-")
+  if is_long_wait { @long_waits += 1 }
+  times_out = is_long_wait and @case.is_impatient
+  state = if step.starts_with("kill-") { State.killed } else { @run(who, times_out) }
   has_ended = state is :finished | :killed
   if has_ended { @unlock_all(who) }
   for edit player in @players {
@@ -219,13 +245,13 @@ fn World.take_step(edit self, step: Str) {
   }
 
   edit mover = @players[who]
-  is_circling = state is :retrying and mover.state is :retrying and not @case.notes_retries
-  mover.is_set_aside = state is :blocked(_) or is_circling
+  mover.is_circling = state is :retrying and mover.state is :retrying and not @case.notes_retries
+  mover.is_set_aside = state is :blocked(_) or mover.is_circling
   mover.state = state
 }
 
 // Runs a copy until it has to stop.
-fn World.run(edit self, who: Int) -> State {
+fn World.run(edit self, who: Int, times_out: Bool) -> State {
   while @case.ops.get(@players[who].at) is some(op) {
     match op {
       :read => @players[who].number = @shared.counter
@@ -236,11 +262,15 @@ fn World.run(edit self, who: Int) -> State {
       }
       :lock(named) | :lock_crossed(named) => {
         lock = if op is :lock_crossed(_) and who == 1 { 1 - named } else { named }
-        if (@shared.holders[lock] else who) != who { return :blocked(lock) }
-        @shared.holders[lock] = who
+        if @shared.holders[lock] is none { @shared.holders[lock] = who }
+        if @shared.holders[lock] != who and not times_out { return :blocked(lock) }
       }
       :unlock_all => @unlock_all(who)
-      :make_folder => if @shared.has_folder { return :retrying } else { @shared.has_folder = true }
+      :make_folder => {
+        takes_over = times_out and @players[who].state is :retrying
+        if @shared.has_folder and not takes_over { return :retrying }
+        @shared.has_folder = true
+      }
       :remove_folder => @shared.has_folder = false
     }
 

@@ -18,3 +18,11 @@ expect two_copies([:checkpoint(true)]).fault_after("A B") == :not_alone
 expect two_copies([:lock_crossed(0), pause, :lock_crossed(1)]).fault_after("A B A B") == :deadlocked
 expect two_copies([:make_folder, pause], kills: 1).fault_after("A kill-A B B") == :stuck
 expect two_copies([:make_folder, pause], kills: 1).fault_after("A kill-A") == :left_behind
+
+test "a long wait harms only a copy that's impatient" {
+  is_impatient = each(true, false)
+  case = Case { ..two_copies([:lock(0), :read, pause, :write]), long_waits: 1, is_impatient }
+  answer = case.answer(8) else panic("there are at most eight")
+  expect answer.schedules.size == if is_impatient { 8 } else { 6 }
+  expect answer.faults.has(:miscounted) == is_impatient
+}
