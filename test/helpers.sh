@@ -23,5 +23,16 @@ student() {
   chmod +x "$1"
 }
 
+# counter NAME LOCK UNLOCK: makes a program that counts between those two commands.
+counter() {
+  student "$1" <<END
+$2
+read -r number < counter
+checkpoint read
+echo \$((number + 1)) > counter
+$3
+END
+}
+
 # exercise LINE...: writes the file `exercise`.
 exercise() { printf '%s\n' "$@" > exercise; }

@@ -3,17 +3,6 @@
 set -e
 . "$(dirname "$0")/helpers.sh"
 
-# counter NAME LOCK UNLOCK: makes a program that counts between those two commands.
-counter() {
-  student "$1" <<END
-$2
-read -r number < counter
-checkpoint read
-echo \$((number + 1)) > counter
-$3
-END
-}
-
 exercise 'patience 200ms' 'timeout 30s' 'schedules 12' 'file counter 0' 'promise count counter'
 counter silent 'until mkdir lock; do sleep 0.01; done' 'rmdir lock'
 counter spinning 'set -C; until true > lock; do :; done; set +C' 'rm lock'
