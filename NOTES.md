@@ -33,8 +33,8 @@
 - In a long wait, a lap ends at the first checkpoint at which the copy stood in that wait. No lap begins
   after `timeout`. One that's under way then may last `patience` in all, or `timeout` if that's less.
   After that the copy is stopped where it is.
-- A silent copy that reaches a new checkpoint in a long wait has the others tried again, as in an
-  ordinary turn. Any other copy that goes on in one does so only by ending or changing something.
+- After a long wait, as after an ordinary turn, the others are tried again only if the copy ended,
+  changed something, or had been silent and went on to a checkpoint.
 - The laps of a long wait aren't among those that a later last chance earns the other copies.
 - The search goes on after a failure that doesn't repeat, and after a schedule that runs out of turns.
   No others are derived from that one. Every later run, even to repeat or shorten a failure, gets 100

@@ -109,6 +109,7 @@ pub spec fn Board.has_moved_only(self, who: CopyId?, before: Board) -> Bool {
 // Only the copies in `cast` take part.
 pub fn Board.new(exercise: Exercise, cast: [CopyId], take scene: Scene) -> Board {
   claim result.max_kills == exercise.max_kills and result.give_up_code == exercise.give_up_code
+  claim result.long_waits_left == exercise.max_long_waits
   claim result.statuses.size == exercise.copies and identical(result.scene, scene)
   claim every who, status in result.statuses {
     if cast.has(who) { status is :unstarted } else { status is :absent }
@@ -144,6 +145,15 @@ pub fn Board.allows(self, step: Step) -> Bool {
   claim if result and step.action is :kill {
     @statuses[step.who] is :paused(_) | :waiting(:circling(_), _)
       and @statuses.count(status => status is :killed) < @max_kills
+  }
+
+  // A long wait is for a copy that has been set aside, while another is paused.
+  claim if step.action is :long_wait {
+    result
+      == (@long_waits_left > 0
+        and @statuses.get(step.who) is some(:waiting(_, retry))
+        and retry is not :due
+        and any other in 0..@statuses.size { other != step.who and @statuses[other] is :paused(_) })
   }
 
   // A copy that the examiner has paused can always be let go.
@@ -211,6 +221,9 @@ pub fn Board.record(
 ) {
   claim @statuses[who].tells(report, @give_up_code) and identical(@scene, scene)
   claim @has_moved_only(who, old self)
+
+  // A copy that's set aside has its last chance to come.
+  claim if @statuses[who] is :waiting(_, retry) { retry is :last_chance }
 
   // The first copy to start can't get out of its work by giving up.
   claim if @statuses[who] is :gave_up {

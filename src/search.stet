@@ -45,6 +45,12 @@ spec fn has_run_out(run: Run, exercise: Exercise) -> Bool {
     }
 }
 
+spec fn runs_with_long_waits() -> Int {
+  Trials.run.calls.count(
+    call => call.result is :ran(run) and run.turns.any(turn => turn.step.action is :long_wait)
+  )
+}
+
 pub fn explore(exercise: Exercise) -> Finding {
   claim if succeeds { 1 <= result.tried <= exercise.max_schedules }
 
@@ -52,6 +58,11 @@ pub fn explore(exercise: Exercise) -> Finding {
   claim if succeeds and result.verdict is :passed(_) {
     result.tried == Trials.run.calls.size
       and every Trials.run(_) returned answer { answer is :ran(run) and run.outcome is :kept }
+  }
+
+  // It also counts just those in which a long wait was taken.
+  claim if succeeds and result.verdict is :passed(_) {
+    result.with_long_waits == runs_with_long_waits()
   }
 
   // None of them was a draft, or left a copy out.
@@ -69,6 +80,7 @@ pub fn explore(exercise: Exercise) -> Finding {
   var plan = Plan { cast: exercise.everyone(), steps: [] }
   loop {
     invariant has_unrepeatable or tried == Trials.run.calls.size
+    invariant has_unrepeatable or with_long_waits == runs_with_long_waits()
     invariant has_unrepeatable
       or first_run_out is not none
       or every Trials.run(_) returned answer { answer is :ran(past) and past.outcome is :kept }

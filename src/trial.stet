@@ -144,6 +144,8 @@ spec fn finishes_in(turns: [Turn]) -> Int { turns.count(turn => turn.status is :
 
 spec fn kills_in(turns: [Turn]) -> Int { turns.count(turn => turn.step.action is :kill) }
 
+spec fn long_waits_in(turns: [Turn]) -> Int { turns.count(turn => turn.step.action is :long_wait) }
+
 spec fn is_killed_in(turns: [Turn], who: CopyId) -> Bool {
   turns.any(turn => turn.step.who == who and turn.step.action is :kill)
 }
@@ -155,6 +157,7 @@ spec fn scene_after(opening: Scene, turns: [Turn]) -> Scene {
 pub fn play(edit stage: any Stage, exercise: Exercise, plan: Plan) -> Run {
   proved require every who: CopyId { stage.standing(who) is :loose }
   claim if succeeds { kills_in(result.turns) <= exercise.max_kills }
+  claim if succeeds { long_waits_in(result.turns) <= exercise.max_long_waits }
 
   // A run is said to have run out only once it has had all its turns.
   claim if succeeds and result.outcome is :out_of_turns {
@@ -214,6 +217,7 @@ pub fn play(edit stage: any Stage, exercise: Exercise, plan: Plan) -> Run {
     invariant identical(state.scene, scene_after(opening, turns))
     invariant state.finished() == finishes_in(turns)
     invariant state.killed() == kills_in(turns) <= exercise.max_kills
+    invariant long_waits_in(turns) + state.long_waits_left == exercise.max_long_waits
     invariant every who, status in state.statuses {
       if status is :absent { not plan.cast.has(who) }
     }
@@ -276,6 +280,16 @@ fn take_turn(
       and state.killed() == (old state).killed() + (if step.action is :kill { 1 } else { 0 })
   }
 
+  claim if succeeds {
+    state.long_waits_left
+      == old state.long_waits_left - (if step.action is :long_wait { 1 } else { 0 })
+  }
+
+  // No long wait leaves the copies stuck or deadlocked.
+  claim if succeeds and step.action is :long_wait {
+    judge.standstill(state.statuses, state.scene) is none
+  }
+
   who = step.who
   if step.action is :go and state.statuses[who] is :waiting(_, :last_chance) {
     give_last_chance(edit stage, edit state, who, exercise.promises, timeout)
@@ -305,11 +319,31 @@ fn take_turn(
 // A copy that's in a loop is given time to finish its last lap. Otherwise it would be left
 // somewhere else each time, and the run wouldn't repeat.
 fn give_long_wait(edit stage: any Stage, edit state: Board, who: CopyId, exercise: Exercise) {
+  proved require agree(stage, state) and state.long_waits_left > 0
+  claim if succeeds { agree(stage, state) and state.has_moved_only(who, old state) }
+  claim if succeeds { state.statuses[who] is not :absent | :killed }
+  claim if succeeds { state.long_waits_left == old state.long_waits_left - 1 }
+
+  // No other copy is let past a checkpoint.
+  claim if succeeds {
+    every other: CopyId {
+      other == who or stage.standing(other).follows((old stage).standing(other))
+    }
+  }
+
+  // A copy that still waits has its last chance to come.
+  claim if succeeds and state.statuses[who] is :waiting(_, retry) { retry is :last_chance }
+
   state.begin_long_wait(who)
   var now = Clock.monotonic(), lap_start = copy state.statuses[who]
   deadline = now + exercise.timeout
   var cutoff = deadline
   loop {
+    invariant agree(stage, state) and state.has_moved_only(who, old state)
+    invariant every other: CopyId {
+      other == who or stage.standing(other).follows((old stage).standing(other))
+    }
+
     report = stage.advance(who, cutoff - now, [])
     if report is :blocked(_) | :silent { stage.freeze(who) }
     state.record(who, report, stage.look(), is_long_wait: true)
