@@ -1,9 +1,9 @@
 # Notes
 
 ## Open questions
-- A long wait lasts "up to `timeout`", but a copy in a loop is mostly partway round when that's up.
-  Stopped there, it would be somewhere else in each run, and failures wouldn't repeat. So it may finish
-  that lap, as the rule below says. Is that overrun acceptable?
+- The time limit may come after a schedule has failed, but before it has failed again. Rules 1 and 3 then
+  allow neither FAILED nor PASSED. So the report is `UNSURE: tried N schedules.` and the limit's line, where
+  N counts that schedule. Should it also say that a failure was seen once?
 
 ## Rules that must always hold
 1. I'm told that my program failed only after that same schedule has failed again in a fresh folder.
@@ -20,6 +20,8 @@
 9. No schedule has more long waits than the exercise allows, and no other copy moves during one.
 10. If my program just waits as long as it takes for a paused copy's lock, a long wait never makes it fail.
 11. If my exercise allows no long waits, my report is as it was.
+12. No copy or check runs more than a second past my time limit.
+13. If the examination ends within my limit, my report is just as it is without one.
 
 ## Other rules
 - A program that doesn't act the same each time can pass. If that made a planned step impossible, the
@@ -36,6 +38,12 @@
 - After a long wait, as after an ordinary turn, the others are tried again only if the copy ended,
   changed something, or had been silent and went on to a checkpoint.
 - The laps of a long wait aren't among those that a later last chance earns the other copies.
+- A search that the time limit cuts short after N schedules reports what `--schedules N` would, so it
+  still tells of running out of turns, a failure that didn't repeat, missing checkpoints, or a program
+  that didn't always act the same. Only the line "There are more" is left out.
+- If the time limit comes while a failure is being shortened, the long one is shown.
+- At the time limit, copies and checks get SIGKILL. The scratch folder is still removed, however long
+  that takes, so the examiner itself may end later. A schedule counts if it ended before the limit.
 - The search goes on after a failure that doesn't repeat, and after a schedule that runs out of turns.
   No others are derived from that one. Every later run, even to repeat or shorten a failure, gets 100
   turns, or `turns` if that's fewer. The search stops at the tenth schedule that runs out.
