@@ -31,13 +31,14 @@ pub fn write(finding: Finding, exercise: Exercise) -> Text {
   }
 
   tried = finding.tried.with_noun("schedule", "schedules")
+  ending = if finding.is_cut_short { "The time limit was reached.\n" } else { "" }
   match finding.verdict {
     :passed(coverage) => {
       details = count_long_waits(finding, exercise) + explain_coverage(coverage)
-      "PASSED: tried {tried}, and every promise was kept.\n{details}"
+      "PASSED: tried {tried}, and every promise was kept.\n{details}{ending}"
     }
-    :failed(again) => explain_failure(again, tried)
-    :unsure(doubt) => "UNSURE: tried {tried}.\n{explain_doubt(doubt, exercise)}\n"
+    :failed(again) => explain_failure(again, tried) + ending
+    :unsure(doubt) => "UNSURE: tried {tried}.\n{explain_doubt(doubt, exercise)}{ending}"
   }
 }
 
@@ -50,6 +51,7 @@ fn explain_coverage(coverage: Coverage) -> Text {
   match coverage {
     :all => "The examiner has no others to try.\n"
     :budget_spent => "There are more, which a larger --schedules would try.\n"
+    :time_spent => ""
     :strayed =>
       "The program didn't always act the same, so some may be repeats, and others missed.\n"
     :held_back => """
@@ -66,12 +68,14 @@ fn explain_doubt(doubt: Doubt, exercise: Exercise) -> Text {
     :unrepeatable => """
       A schedule came out differently when it was run again in a fresh folder.
       Does the program depend on the time, on chance, or on a file outside its folder?
+
       """
     :out_of_turns(run) => explain_run_out(run, exercise)
     :no_checkpoints =>
-      "The program announced no checkpoint, so its copies couldn't be made to collide."
+      "The program announced no checkpoint, so its copies couldn't be made to collide.\n"
     :never_reached(name) =>
-      "The exercise has a promise about {quote(name)}, which no copy announced."
+      "The exercise has a promise about {quote(name)}, which no copy announced.\n"
+    :too_soon => ""
   }
 }
 
@@ -83,6 +87,7 @@ fn explain_run_out(run: Run, exercise: Exercise) -> Text {
 
     {story.tell_beginning(run, steps.size + further_turns)}
     To run it yourself, add: --replay "{schedule.format(steps)}"
+
     """
 }
 

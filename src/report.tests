@@ -50,3 +50,43 @@ test "but has one for a copy that moves without being named" {
   expect text.contains(`3    |                | reaches "read" |`)
   expect text.ends_with("--replay \"A\"\n")
 }
+
+fn report_after(machine: ToyTrials, runs_in_time: Int?) -> Text {
+  var provider = ToyTrials { ..machine, runs_in_time }
+  write(with Trials = edit provider { search.explore(machine.exercise) }, machine.exercise)
+}
+
+test "a report that's cut short ends by saying so" {
+  (runs, beginning) = each(
+    (0, "UNSURE: tried 0 schedules.\n"),
+    (2, "PASSED: tried 2 schedules, and every promise was kept.\n"),
+    (3, "UNSURE: tried 3 schedules.\n"),
+    (4, report_after(ToyTrials { program: increment }, none)),
+  )
+  expect report_after(ToyTrials { program: increment }, runs)
+    == "{beginning}The time limit was reached.\n"
+}
+
+test "even after a warning or a doubt" {
+  (machine, runs) = each(
+    (
+      ToyTrials {
+        program: [:checkpoint("a"), :read, :write],
+        odd_runs: [5],
+        odd_program: [:read, :write],
+      },
+      5,
+    ),
+    (ToyTrials { program: [:read, :write] }, 1),
+    (
+      ToyTrials {
+        program: [:mkdir_noting_retries, :checkpoint("a"), :rmdir],
+        exercise: Exercise { max_turns: 20, max_kills: 1, promises: [:check("true")] },
+      },
+      6,
+    ),
+  )
+  budgeted = ToyTrials { ..machine, exercise: Exercise { ..machine.exercise, max_schedules: runs } }
+  expect report_after(machine, runs)
+    == "{report_after(budgeted, none)}The time limit was reached.\n"
+}

@@ -1,4 +1,4 @@
-// Tries schedules until one fails or the exercise's budget is spent.
+// Tries schedules until one fails, the exercise's budget is spent or time is up.
 //
 // The first schedule takes the usual choice at every turn. Each later one follows an earlier one
 // for a while, and then departs from it. Those with the fewest departures come first, since most
@@ -7,7 +7,7 @@ import ./exercise { Exercise, Promise }
 import ./schedule { CopyId, Step }
 import ./shorten { shorten }
 import ./trial { Plan, Run }
-import ./trials { Reproduced, Trials }
+import ./trials { OutOfTime, Reproduced, Trials }
 
 // The search stops once this many schedules have run out of turns.
 const max_run_outs = 10
@@ -15,6 +15,7 @@ const max_run_outs = 10
 pub type Coverage =
   | all  // No schedule is left.
   | budget_spent
+  | time_spent
   | strayed    // The program didn't always act the same, so a schedule may have come up twice.
   | held_back  // A copy was set aside that may not have had to wait.
   | replayed(Run)
@@ -24,12 +25,18 @@ pub type Doubt =
   | out_of_turns(first: Run)
   | no_checkpoints
   | never_reached(checkpoint: Text)
+  | too_soon  // Time was up before any schedule had ended, or before a failure was run again.
 
 pub type Verdict = passed(Coverage) | failed(Reproduced) | unsure(Doubt)
 
 // `tried` leaves out the runs that only repeat or shorten a failure. `with_long_waits` is how many
 // of a search's schedules had a long wait.
-pub data Finding { verdict: Verdict, tried: Int, with_long_waits: Int = 0 }
+pub data Finding {
+  verdict: Verdict,
+  tried: Int,
+  with_long_waits: Int = 0,
+  is_cut_short: Bool = false,
+}
 
 spec fn is_in_full(plan: Plan, exercise: Exercise) -> Bool {
   not plan.is_draft and every who in 0..exercise.copies { plan.cast.has(who) }
@@ -76,7 +83,7 @@ pub fn explore(exercise: Exercise) -> Finding {
   }
 
   var frontier = Frontier {}, tried = 0, with_long_waits = 0, has_unrepeatable = false
-  var run_outs = 0, first_run_out: Run? = none
+  var run_outs = 0, first_run_out: Run? = none, is_cut_short = false, has_unconfirmed = false
   var plan = Plan { cast: exercise.everyone(), steps: [] }
   loop {
     invariant has_unrepeatable or tried == Trials.run.calls.size
@@ -90,7 +97,11 @@ pub fn explore(exercise: Exercise) -> Finding {
       and every queued in frontier.plans { is_in_full(queued, exercise) }
 
     plan.is_brief = first_run_out is not none
-    run = trials.fresh(plan)
+    run = trials.fresh(plan) catch OutOfTime(_) {
+      is_cut_short = true
+      break
+    }
+
     tried += 1
     if run.turns.any(turn => turn.step.action is :long_wait) { with_long_waits += 1 }
     match run.outcome {
@@ -100,8 +111,19 @@ pub fn explore(exercise: Exercise) -> Finding {
         if first_run_out is none { first_run_out = run }
       }
       :broken(_) => {
-        if trials.reproduce(run) is some(again) {
-          return Finding { verdict: :failed(shorten(again, exercise)), tried, with_long_waits }
+        repeat = trials.reproduce(run) catch OutOfTime(_) {
+          is_cut_short = true
+          has_unconfirmed = true
+          break
+        }
+
+        if repeat is some(again) {
+          shown = shorten(again, exercise) catch OutOfTime(_) {
+            is_cut_short = true
+            again
+          }
+
+          return Finding { verdict: :failed(shown), tried, with_long_waits, is_cut_short }
         }
 
         has_unrepeatable = true
@@ -116,19 +138,19 @@ pub fn explore(exercise: Exercise) -> Finding {
     plan = frontier.plans.pop_front() else break
   }
 
-  if first_run_out is some(run) {
-    return Finding { verdict: :unsure(:out_of_turns(run)), tried, with_long_waits }
+  verdict: Verdict = if first_run_out is some(run) {
+    :unsure(:out_of_turns(run))
+  } else if has_unrepeatable {
+    :unsure(:unrepeatable)
+  } else if tried == 0 or has_unconfirmed {
+    :unsure(:too_soon)
+  } else if frontier.blind_spot(exercise.promises) is some(doubt) {
+    :unsure(doubt)
+  } else {
+    :passed(frontier.coverage(is_cut_short))
   }
 
-  if has_unrepeatable {
-    return Finding { verdict: :unsure(:unrepeatable), tried, with_long_waits }
-  }
-
-  if frontier.blind_spot(exercise.promises) is some(doubt) {
-    return Finding { verdict: :unsure(doubt), tried, with_long_waits }
-  }
-
-  Finding { verdict: :passed(frontier.coverage()), tried, with_long_waits }
+  Finding { verdict, tried, with_long_waits, is_cut_short }
 }
 
 pub fn replay(exercise: Exercise, steps: [Step]) -> Finding {
@@ -138,14 +160,19 @@ pub fn replay(exercise: Exercise, steps: [Step]) -> Finding {
       and run.outcome is :kept
   }
 
-  run = trials.fresh(Plan { cast: replay_cast(exercise, steps), steps })
+  run = trials.fresh(Plan { cast: replay_cast(exercise, steps), steps }) catch OutOfTime(_) {
+    return Finding { verdict: :unsure(:too_soon), tried: 0, is_cut_short: true }
+  }
+
   verdict: Verdict = match run.outcome {
     :kept => :passed(:replayed(run))
     :out_of_turns => :unsure(:out_of_turns(run))
-    :broken(_) => if trials.reproduce(run) is some(again) {
-      :failed(again)
-    } else {
-      :unsure(:unrepeatable)
+    :broken(_) => {
+      repeat = trials.reproduce(run) catch OutOfTime(_) {
+        return Finding { verdict: :unsure(:too_soon), tried: 1, is_cut_short: true }
+      }
+
+      if repeat is some(again) { :failed(again) } else { :unsure(:unrepeatable) }
     }
   }
 
@@ -215,8 +242,9 @@ fn Frontier.learn(edit self, plan: Plan, run: Run, room: Int) {
   }
 }
 
-fn Frontier.coverage(self) -> Coverage {
+fn Frontier.coverage(self, is_cut_short: Bool) -> Coverage {
   if @has_strayed { return :strayed }
+  if is_cut_short { return :time_spent }
   if @has_left_some_out { return :budget_spent }
   if @have_all_waited { :held_back } else { :all }
 }

@@ -28,7 +28,8 @@ test "every kill is tried"
 }
 
 test "a race is found and run again" with Trials = ToyTrials { program: increment } {
-  expect explore(counting) is Finding { verdict: :failed(_), tried: 3, with_long_waits: 0 }
+  expect explore(counting)
+    is Finding { verdict: :failed(_), tried: 3, with_long_waits: 0, is_cut_short: false }
   expect Trials.run.calls.count(call => not call.args.plan.is_draft) == 4
   expect Trials.runs[2] == Trials.runs[3]
 }
@@ -286,6 +287,64 @@ test "long waits are tried, counted and judged as the model's are" (seed: u32) {
   } else {
     expect found.verdict is :passed(_) and not expected.has_failed
   }
+}
+
+fn explored(machine: ToyTrials, runs_in_time: Int?) -> Finding {
+  var provider = ToyTrials { ..machine, runs_in_time }
+  with Trials = edit provider { explore(machine.exercise) }
+}
+
+test "wherever time runs out, the search has found what the model's had by then" (seed: u32) {
+  var rng = random.new(seed)
+  (case, drawn) = draw_long(edit rng)
+  var machine = copy drawn
+  whole = with Trials = edit machine { explore(drawn.exercise) }
+  expect explored(drawn, machine.runs.size) == whole and not whole.is_cut_short
+
+  for runs in [rng.below(machine.runs.size), min(whole.tried, machine.runs.size - 1)] {
+    found = explored(drawn, runs)
+    expected = case.search(min(runs, drawn.exercise.max_schedules), drawn.exercise.max_turns)
+    expect found.is_cut_short and found.tried == expected.plans.size
+    match found.verdict {
+      :failed(again) => expect runs > found.tried and again.run == machine.runs[found.tried]
+      :unsure(:out_of_turns(_)) => expect runs == found.tried and not expected.ran_out.is_empty()
+      :unsure(:too_soon) => expect runs == found.tried
+        and expected.ran_out.is_empty()
+        and (runs == 0 or expected.has_failed)
+      else => expect found.verdict == :passed(:time_spent)
+        and runs > 0
+        and expected.ran_out.is_empty()
+        and not expected.has_failed
+    }
+  }
+}
+
+test "a failure that there's no time to run again is neither reported nor passed" {
+  too_soon = Finding { verdict: :unsure(:too_soon), tried: 3, is_cut_short: true }
+  expect explored(ToyTrials { program: increment }, 3) == too_soon
+
+  runs = each(0, 1)
+  var machine = ToyTrials { program: increment, runs_in_time: runs }
+  expect (with Trials = edit machine { replay(counting, schedule.parse("A B", 2)) })
+    == Finding { ..too_soon, tried: runs }
+}
+
+test "a search that's cut short keeps its doubts" {
+  (machine, runs, verdict) = each(
+    (
+      ToyTrials { program: atomic_increment, odd_runs: [3], odd_program: increment },
+      5,
+      Verdict.unsure(:unrepeatable),
+    ),
+    (
+      ToyTrials { program: atomic_increment, odd_runs: [5], odd_program: [:read, :write] },
+      5,
+      Verdict.passed(:strayed),
+    ),
+    (ToyTrials { program: [:read, :write] }, 1, Verdict.unsure(:no_checkpoints)),
+  )
+  found = explored(machine, runs)
+  expect found.verdict == verdict and found.is_cut_short
 }
 
 fn replayed_run(machine: ToyTrials, steps: [Step]) -> Run {

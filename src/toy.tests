@@ -202,18 +202,21 @@ pub fn play(program: [Op], exercise: Exercise, steps: Str) -> Run {
   trial.play(edit machine, exercise, plan)
 }
 
-// The runs whose numbers are in `odd_runs`, counting from 1, use `odd_program` instead.
+// The runs whose numbers are in `odd_runs`, counting from 1, use `odd_program` instead. Time is up
+// once `runs_in_time` have been made.
 pub data ToyTrials {
   program: List<Op>,
   exercise: Exercise = counting,
   odd_runs: List<Int> = [],
   odd_program: List<Op> = [],
+  runs_in_time: Int? = none,
   plans: List<Plan> = [],
   runs: List<Run> = [],
 }
 
 pub ToyTrials is Trials {
   fn run(edit self, plan: Plan) -> Trials.run {
+    if @runs_in_time == @runs.size { return :out_of_time }
     var machine = Toy(if @odd_runs.has(@runs.size + 1) { @odd_program } else { @program })
     run = trial.play(edit machine, @exercise, plan) catch _ { panic("a toy has no troubles") }
     @plans.push(plan)

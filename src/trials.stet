@@ -4,8 +4,11 @@ import ./trial { Plan, Run, Trouble }
 
 pub port Trials {
   // Plays the plan with new copies, in a new folder.
-  run(plan: Plan) within forever -> ran(Run) | trouble(Trouble)
+  run(plan: Plan) within forever -> ran(Run) | out_of_time | trouble(Trouble)
 }
+
+// The time limit came before a run had ended.
+pub data OutOfTime {}
 
 pub fn fresh(plan: Plan) -> Run {
   claim Trials.run.calls.size == 1
@@ -15,6 +18,7 @@ pub fn fresh(plan: Plan) -> Run {
 
   match take Trials.run(plan) {
     :ran(run) => run
+    :out_of_time => fail OutOfTime {}
     :trouble(trouble) => fail trouble
     :timed_out | :canceled | :malformed => fail Trouble { message: "interrupted" }
   }
