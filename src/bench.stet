@@ -2,6 +2,7 @@
 import exec
 import file_details
 import io
+import tasks
 import ./board { Report }
 import ./exercise { Exercise }
 import ./judge { Tally }
@@ -10,10 +11,15 @@ import ./scene { Lock, Scene }
 import ./schedule { CopyId }
 import ./survey
 import ./trial { Plan, Run, Stage, Standing, Trouble }
-import ./trials { Trials }
+import ./trials { OutOfTime, Trials }
 
 // `words` is the student's command. Its program, like `exercise_folder`, works from any folder.
-pub data Setup { exercise: Exercise, exercise_folder: Text, words: List<Text> }
+pub data Setup {
+  exercise: Exercise,
+  exercise_folder: Text,
+  words: List<Text>,
+  deadline: MonotonicTime,
+}
 
 pub Setup is Trials {
   fn run(self, plan: Plan) -> Trials.run {
@@ -26,8 +32,9 @@ pub Setup is Trials {
         and identical(run, answer)
     }
 
-    run = with_scratch_folder(folder => @play_in(folder, plan)) catch e {
+    run = with_scratch_folder(folder => @play_in_time(folder, plan)) catch e {
       return match e {
+        OutOfTime(_) => :out_of_time
         Trouble(trouble) => :trouble(trouble)
         io.Error(error) => :trouble(Trouble { message: "{error}" })
       }
@@ -37,7 +44,7 @@ pub Setup is Trials {
   }
 }
 
-fn with_scratch_folder(play: fn(Path) -> Run fails Trouble | io.Error) -> Run {
+fn with_scratch_folder(play: fn(Path) -> Run fails OutOfTime | Trouble | io.Error) -> Run {
   io.with_temp_folder(folder => {
     run = play(folder) catch e {
       as_cleanup(() => open_up(folder))
@@ -70,6 +77,21 @@ fn open_up(path: Path) {
     })
   }
 }
+
+// The deadline is set inside the scratch folder's life, so that it doesn't cut its removal short.
+// Any read may have been interrupted once it has passed, so nothing that comes later is believed.
+fn Setup.play_in_time(self, folder: Path, plan: Plan) -> Run {
+  if @is_late() { fail OutOfTime {} }
+  run = tasks.limit_waits(@deadline - Clock.monotonic(), () => @play_in(folder, plan)) catch e {
+    if @is_late() { fail OutOfTime {} }
+    fail e
+  }
+
+  if @is_late() { fail OutOfTime {} }
+  run
+}
+
+fn Setup.is_late(self) -> Bool { Clock.monotonic() >= @deadline }
 
 // Whatever is still running is killed as this returns.
 fn Setup.play_in(self, folder: Path, plan: Plan) -> Run {

@@ -13,10 +13,13 @@ import ./story
 import ./trial { Trouble }
 import ./trials { Trials }
 
+type TimeLimit = Duration where it > 0s, "has to be more than zero"
+
 // Runs copies of PROGRAM in many orders, and checks the promises in the file EXERCISE.
 data Options {
   interpreter: cli.Setting?,      // run PROGRAM with this, such as python3
   schedules: exercise.Positive?,  // try at most N schedules, whatever the exercise says
+  time_limit: TimeLimit?,         // stop after this long, such as 30s, and report what was found
   replay: Text?,                  // run just this schedule, such as "A B kill-A B"
   exercise: cli.File,
   program: cli.File,
@@ -26,6 +29,7 @@ data Options {
 Options is cli.Cli {
   interpreter as "--with INTERPRETER",
   schedules as "--schedules N",
+  time_limit as "--time-limit TIME",
   replay as "--replay SCHEDULE",
   exercise as "EXERCISE",
   program as "PROGRAM",
@@ -97,6 +101,7 @@ fn examine(options: Options) -> u8 {
 
 // The copies run in a scratch folder, so paths are made absolute.
 fn prepare(options: Options) -> Setup {
+  deadline = Clock.monotonic() + (options.time_limit else forever)
   var parsed = exercise.parse(io.read_text(options.exercise.path()))
   if options.schedules is some(limit) { parsed.max_schedules = limit }
 
@@ -107,6 +112,7 @@ fn prepare(options: Options) -> Setup {
     exercise: parsed,
     exercise_folder: io.real_path(options.exercise.path()).cut_last('/').0,
     words: words + options.arguments,
+    deadline,
   }
 }
 
