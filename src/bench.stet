@@ -173,7 +173,11 @@ Bench is Stage {
 }
 
 fn Bench.run_shell(self, arguments: [Text], options: exec.Start) -> exec.RunResult {
-  exec.run(exec.any_program("sh", arguments), options, timeout: @setup.exercise.timeout) catch e {
+  timeout = @setup.exercise.timeout
+
+  // A check that times out has a second between SIGTERM and SIGKILL, but none past the time limit.
+  stop = exec.StopOptions { grace: (tasks.deadline_left() - timeout).clamp(0s, 1s) }
+  exec.run(exec.any_program("sh", arguments), options, timeout, stop: stop) catch e {
     fail Trouble { message: "the exercise's check didn't finish: {e}" }
   }
 }

@@ -2,6 +2,7 @@
 import file_details
 import io
 import sha256
+import tasks
 import ./scene { Contents }
 import ./trial { Trouble }
 
@@ -22,6 +23,9 @@ pub fn of(path: Path) -> Survey {
 
   check_limits(entries)
   for entry in entries {
+    // Reading very many entries takes seconds, in which some processes are still running.
+    if not tasks.yield_now() { fail Trouble { message: "interrupted" } }
+
     contents = read(folder, entry) catch e {
       if is_gone(e) { continue }
       if e.reason is not :denied { fail e }
