@@ -18,3 +18,8 @@ for limit in 1000 2500 4000; do
   crowd 400000
   stops_at $limit crowding
 done
+
+# By this limit the examiner holds some 5 GB of scenes, which take over a second to free.
+exercise 'copies 1' 'patience 60s' 'turns 100000' 'promise gone lock'
+crowd 20000
+stops_at 240000 crowding

@@ -125,6 +125,10 @@ Bench is Stage {
 
   fn kill(edit self, who: CopyId) { @started(who).kill() }
 
+  fn abandon(self) {
+    for _, running in @copies { running.abandon() }
+  }
+
   fn look(self) -> Scene {
     found = survey.of(@folder)
     var locks = List<Lock>()

@@ -170,6 +170,11 @@ pub fn Running.kill(edit self) {
   @await_end()
 }
 
+// Doesn't wait. All that the copy started dies with it, and dropping it waits for that.
+pub fn Running.abandon(self) {
+  if @ending is none { _ = Exec.signal(@child, :kill, true) }
+}
+
 // SIGSTOP takes a process out of a lock's queue, and SIGCONT has it ask for the lock again.
 pub fn Running.freeze(edit self) {
   @is_frozen = true

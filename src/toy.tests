@@ -174,6 +174,8 @@ pub Toy is Stage {
     @release(who)
   }
 
+  fn abandon(self) { panic("a toy has no troubles") }
+
   fn look(self) -> Scene {
     var seen = Scene {}
     seen.files["counter"] = :whole("{@counter}\n".into_bytes())

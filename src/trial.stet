@@ -62,6 +62,9 @@ pub trait Stage {
       }
     }
 
+  // Ends every copy at once, when the run can't be finished.
+  abandon(self)
+
   look(self) -> Scene fails Trouble | io.Error
 
   // The end of what a copy has printed.
@@ -231,7 +234,13 @@ pub fn play(edit stage: any Stage, exercise: Exercise, plan: Plan) -> Run {
       break
     }
 
-    if state.choices().is_empty() { notice_late_movers(edit stage, edit state) }
+    if state.choices().is_empty() {
+      notice_late_movers(edit stage, edit state) catch e {
+        stage.abandon()
+        fail e
+      }
+    }
+
     choices = state.choices()
     if choices.is_empty() {
       outcome = final_outcome(stage, exercise.promises, state)
@@ -243,7 +252,12 @@ pub fn play(edit stage: any Stage, exercise: Exercise, plan: Plan) -> Run {
     step = plan.steps.get(position) else choices[0]
     position += 1
 
-    take_turn(edit stage, edit state, step, exercise, timeout)
+    // A long run's scenes can take seconds to free, and no copy may run on meanwhile.
+    take_turn(edit stage, edit state, step, exercise, timeout) catch e {
+      stage.abandon()
+      fail e
+    }
+
     turns.push(Turn {
       step,
       choices,
