@@ -65,6 +65,26 @@ mv out unlimited
 examine 1 --time-limit 3s exercise tiring "$PWD/shortening" 5
 ends_early "$(cat unlimited)"
 
+# Wherever the limit falls, a right program isn't blamed, and only the runs that ended are counted.
+limits 'copies 3' 'kills 1' 'schedules 100000' 'promise check echo >> "$EXERCISE_FOLDER/checked"'
+for limit in $(seq 1 3 200); do
+  : > checked
+  status=0
+  "$PROGRAM" --time-limit ${limit}ms exercise patient > out 2>&1 || status=$?
+  [ -z "$(ls -A scratch)" ] || fail "a scratch folder was left at ${limit}ms"
+  tried=$(sed -n '1s/.* tried \([0-9]*\) .*/\1/p' out)
+  case $status:$tried in
+    3:0) ends_early 'UNSURE: tried 0 schedules.' ;;
+    0:1) ends_early 'PASSED: tried 1 schedule, and every promise was kept.' ;;
+    0:[1-9]*) ends_early "PASSED: tried $tried schedules, and every promise was kept." ;;
+    *) fail "exit status $status at ${limit}ms" ;;
+  esac
+
+  # The last check may have written its line, and been cut off before it ended.
+  uncounted=$(($(wc -l < checked) - tried))
+  [ $uncounted = 0 ] || [ $uncounted = 1 ] || fail "the count is out by $uncounted at ${limit}ms"
+done
+
 for limit in 0s 0 30 -1s soon '' 1ns; do
   examine 2 --time-limit "$limit" exercise patient
   says --time-limit
