@@ -32,6 +32,11 @@ pub Setup is Trials {
         and identical(run, answer)
     }
 
+    // Time is said to be up only once the clock has shown that.
+    claim if result is :out_of_time {
+      any Clock.monotonic() returned now { now >= @deadline }
+    }
+
     run = with_scratch_folder(folder => @play_in_time(folder, plan)) catch e {
       return match e {
         OutOfTime(_) => :out_of_time

@@ -30,6 +30,8 @@ pub fn write(finding: Finding, exercise: Exercise) -> Text {
     )
   }
 
+  claim if finding.is_cut_short { result.ends_with("The time limit was reached.\n") }
+
   tried = finding.tried.with_noun("schedule", "schedules")
   ending = if finding.is_cut_short { "The time limit was reached.\n" } else { "" }
   match finding.verdict {

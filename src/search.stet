@@ -58,13 +58,30 @@ spec fn runs_with_long_waits() -> Int {
   )
 }
 
-pub fn explore(exercise: Exercise) -> Finding {
-  claim if succeeds { 1 <= result.tried <= exercise.max_schedules }
+spec fn runs_ended() -> Int { Trials.run.calls.count(call => call.result is :ran(_)) }
 
-  // A pass counts every run that was made, and every one of them kept the promises.
+spec fn is_time_up() -> Bool { Trials.run returned :out_of_time }
+
+pub fn explore(exercise: Exercise) -> Finding {
+  claim if succeeds { result.tried <= exercise.max_schedules }
+  claim if succeeds {
+    result.tried >= 1
+      or (result.tried == 0 and result.is_cut_short and result.verdict is :unsure(:too_soon))
+  }
+
+  // It's cut short just when time was up, and then it asks for no other run.
+  claim if succeeds { result.is_cut_short == is_time_up() }
+  claim before Trials.run(_) { not is_time_up() }
+
+  // Nor does it then say that nothing is left to try.
+  claim if succeeds and result.is_cut_short { result.verdict is not :passed(:all) }
+
+  // A pass counts every run that ended, and every one of them kept the promises.
   claim if succeeds and result.verdict is :passed(_) {
-    result.tried == Trials.run.calls.size
-      and every Trials.run(_) returned answer { answer is :ran(run) and run.outcome is :kept }
+    result.tried == runs_ended()
+      and every Trials.run(_) returned answer {
+        answer is :out_of_time or (answer is :ran(run) and run.outcome is :kept)
+      }
   }
 
   // It also counts just those in which a long wait was taken.
@@ -86,7 +103,8 @@ pub fn explore(exercise: Exercise) -> Finding {
   var run_outs = 0, first_run_out: Run? = none, is_cut_short = false, has_unconfirmed = false
   var plan = Plan { cast: exercise.everyone(), steps: [] }
   loop {
-    invariant has_unrepeatable or tried == Trials.run.calls.size
+    invariant not is_cut_short and not has_unconfirmed and not is_time_up()
+    invariant has_unrepeatable or tried == runs_ended()
     invariant has_unrepeatable or with_long_waits == runs_with_long_waits()
     invariant has_unrepeatable
       or first_run_out is not none
@@ -158,6 +176,11 @@ pub fn replay(exercise: Exercise, steps: [Step]) -> Finding {
     result.tried == Trials.run.calls.size
       and last Trials.run returned :ran(run)
       and run.outcome is :kept
+  }
+
+  claim if succeeds { result.is_cut_short == is_time_up() }
+  claim if succeeds and result.is_cut_short {
+    result.verdict is :unsure(:too_soon) and result.tried == runs_ended()
   }
 
   run = trials.fresh(Plan { cast: replay_cast(exercise, steps), steps }) catch OutOfTime(_) {
