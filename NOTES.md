@@ -9,7 +9,7 @@
 1. I'm told that my program failed only after that same schedule has failed again in a fresh folder.
 2. My copy is never called deadlocked while it waits for a lock that a paused copy holds.
 3. A pass says exactly how many schedules were tried, and none of them went wrong.
-4. Copies are killed only at checkpoints, and no more often than the exercise allows.
+4. A schedule kills copies only at checkpoints, and no more often than the exercise allows.
 5. The shortened schedule shows the same failure, and is never longer than the one that was found.
 6. The examiner leaves no process behind, and no scratch folder unless it gets SIGKILL itself. There
    are three exceptions, which leave the folder: the examiner dies of a fault that it can't catch, such
