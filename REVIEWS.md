@@ -1,0 +1,125 @@
+# Reviews
+
+## 2027-01-08, at 446a261
+Three bugs, in each of which a right program is blamed. I found no panic, and no PASSED that the documents
+rule out.
+
+**Tried,** on the built program: the 24 given cases, which match. Locks by `flock`, `mkdir`, a link with a
+process id, a shared lock, a removed lock file, and 26 copies. Retries that back off, let go of a lock or
+time out. Odd exercises and lengths of time, odd file names, links, pipes, and a folder that's removed.
+SIGKILL and `nohup`. The time limit held, to within 0.2 s, with a 990 MB file, detached helpers, 3,000
+processes, 5,000 threads, floods of output, and a check that ignores SIGTERM. Not tried: ARM64, and any
+user but root.
+
+Each exercise below has the lines `file counter 0` and `promise count counter`, and any others that are
+named. Each program begins by loading examples/checkpoint.sh or examples/checkpoint.py.
+
+### Bug 1: a copy is called stuck for waiting on a lock that the examiner's held copy has
+This is the usual cure for examples/two-locks.sh: if the second lock is taken, let go of the first and retry.
+
+```sh
+if [ "$EXAMINER_COPY" = B ]; then exec 3> till 4> ledger; else exec 3> ledger 4> till; fi
+while :; do
+  flock 3
+  checkpoint "has one"
+  flock -n 4 && break
+  flock -u 3
+  sleep 0.0$(shuf -i 1-9 -n 1)
+done
+read -r n < counter; checkpoint read; echo $((n + 1)) > counter
+```
+
+- **It did:** `FAILED: stuck. Every copy that's left was given time to go on, and none did.`, with code 1,
+  after 3 schedules. The steps are `A B B A A B`. All through each copy's last chance, the other is held
+  at "has one" with the lock that it needs.
+- **Right:** anything but FAILED. SPEC.md says that a copy waiting for a lock that the examiner's paused
+  copy holds is never called deadlocked, and this is the same charge under another name. Run freely, four
+  copies finished with the right count in 100 tries of 100, as they did with the next program.
+
+The same happens to a lock file that's guarded by `flock`:
+
+```sh
+exec 9> guard
+while :; do flock 9; checkpoint looking; [ -e lock ] || break; flock -u 9; sleep 0.01; done
+: > lock; flock -u 9
+read -r n < counter; checkpoint read; echo $((n + 1)) > counter
+flock 9; rm lock; flock -u 9
+```
+
+Its story ends with B's `still waits for guard, held by A`, while A is held at "looking". A lets go of
+`guard` on every lap, but B is stopped then. README.md's advice of a checkpoint in the retry doesn't help.
+With one before the `sleep`, this program still gets FAILED, and the first gets UNSURE for running out.
+
+### Bug 2: a long wait fails a program that waits as long as it takes
+The exercise has `long-waits 1`.
+
+```python
+import os, time
+delay = 0.2
+while True:
+    try:
+        os.mkdir("lock")
+        break
+    except FileExistsError:
+        checkpoint("busy")
+        time.sleep(delay)
+        delay *= 3
+n = int(open("counter").read())
+checkpoint("read")
+with open("counter", "w") as f: f.write(f"{n + 1}\n")
+os.rmdir("lock")
+```
+
+- **It did:** `FAILED: stuck.`, with code 1 and the steps `A B B wait-B A B B`. The lock is free by then,
+  and B is still in the sleep that it began in its long wait. A delay that doubles from 0.09 s fails too,
+  with `long-waits 2`. It depends on the delays: doubling passed in every try with `long-waits 1`.
+- **Right:** PASSED, as it is without `long-waits`. Rule 10 in NOTES.md says that a long wait never makes
+  such a program fail.
+
+### Bug 3: a wait with its own time limit is accused of skipping a checkpoint, and gets no verdict
+The exercise has `copies 3`, `kills 1` and `give-up 75`.
+
+```python
+import os, signal, sys, time
+signal.signal(signal.SIGALRM, lambda *_: sys.exit(75))
+signal.alarm(2)
+while True:
+    try:
+        os.mkdir("lock")
+        break
+    except FileExistsError:
+        checkpoint("busy")
+        time.sleep(0.05)
+signal.alarm(0)
+n = int(open("counter").read())
+checkpoint("read")
+with open("counter", "w") as f: f.write(f"{n + 1}\n")
+os.rmdir("lock")
+```
+
+- **It did:** `examiner: copy B went past a checkpoint without waiting for permission`, with code 2 and no
+  report. So it does with `long-waits 1` in place of `kills 1`, and for a shell retry loop that's run as
+  `timeout 2 sh -c '…' || exit 75`.
+- **Right:** PASSED, or at least a verdict. The copy did wait, until its alarm rang, and then it gave up with
+  the exercise's code. README.md allows for that: a paused copy's clock runs on, and it "may find that its
+  own time limit has passed". The message sends the student to mend a `checkpoint` that's right.
+
+### For the owner to decide
+I saw each of these. They look deliberate, or no document rules them out, but they could hurt a user.
+1. **`give-up` hides a lock that's never released.** `mkdir lock || exit 75`, with no `rmdir`, passes with
+   "no others to try", as later copies may give up even when nobody is left to hold the lock.
+2. **A paused copy's helpers run on,** even in another's long wait, though README.md says that "B alone
+   then runs". A file that A's background job wrote is shown in B's turn.
+3. **A lock that leaks to a background job passes,** as in `flock 9; sleep 600 &`, since helpers die with
+   their copy. Outside the examiner, the next copy would wait ten minutes.
+4. **A slow copy can be called deadlocked.** If one of its processes works for 5 s with the lock while
+   another waits for it, the verdict is "deadlock", though the copy would finish.
+5. **A short time limit passes a wrong program,** with code 0. examples/lock-folder.sh on
+   examples/counter.exercise gets PASSED with `--time-limit 1s`. With `3s` it gets UNSURE, and no word of the
+   failure that was seen, which is NOTES.md's open question.
+6. **The default of 200 schedules misses a well-known race,** in which two waiters both remove a killed
+   holder's lock, with `copies 3` and `kills 1`. The pass does say that there are more to try. It's
+   found at the 272nd.
+7. **Memory has no bound.** `--schedules 1000000 --time-limit 20s` took 1.7 GB, for three copies of 300
+   checkpoints and one kill. A check's whole output is kept too: one that ran `yes` took 2.9 GB in 2 s.
+8. **An exercise from a pipe,** as in `<(cat x.exercise)`, is refused with "no such file or folder".
