@@ -123,3 +123,98 @@ I saw each of these. They look deliberate, or no document rules them out, but th
 7. **Memory has no bound.** `--schedules 1000000 --time-limit 20s` took 1.7 GB, for three copies of 300
    checkpoints and one kill. A check's whole output is kept too: one that ran `yes` took 2.9 GB in 2 s.
 8. **An exercise from a pipe,** as in `<(cat x.exercise)`, is refused with "no such file or folder".
+
+## 2027-01-08, at 46bb69d
+Four more bugs, in places where the first review didn't look. Its three are still open. I found no panic,
+and no PASSED that the documents rule out.
+
+**Tried,** on the built program: students' programs in C, Go, Perl and bash, with threads, byte ranges,
+`mmap`, SQLite, an upgraded shared lock, and locks on a folder, on the script and on descriptors 0 and 1.
+Retries around a timed `flock`. Shortening with 10 copies, with 300 increments and with slow copies. Checks
+that are mistyped, read their input or leave a helper. What a copy inherits, odd arguments, odd `TMPDIR`s,
+closed descriptors, an ignored SIGCHLD, 1,212 schedules on 64 descriptors, and 40,000 turns. A program
+that's removed meanwhile, the examiner inside a copy, and 40 examinations at once, whose verdicts were all
+right. Not tried: ARM64, and any user but root.
+
+The exercises and programs begin as in the first review. They're numbered on from it.
+
+### Bug 4: a plain deadlock got no report in 25 minutes
+This is examples/two-locks.sh with a wait that times out and tries again.
+
+```sh
+if [ "$EXAMINER_COPY" = B ]; then exec 3> till 4> ledger; else exec 3> ledger 4> till; fi
+flock 3
+checkpoint "has one"
+until flock -w 1 4; do sleep 1; done
+read -r n < counter; echo $((n + 1)) > counter
+```
+
+- **It did:** print nothing until I stopped it, once after 400 s and once after 1,500 s. With `turns 20` it
+  took 66 s to say UNSURE, and that "the program loops forever, or the exercise needs a larger `turns`".
+  In that story the copies go on having turns after their last chances, now as `waits for till` and now
+  as `still reaches no checkpoint`. It depends on timing. With 0.1 for both of the 1s, one search was
+  stopped after 400 s, and another said FAILED after 347 s.
+- **Right:** FAILED, as stuck or a deadlock, in about half a minute. That's what `flock -n 4` with
+  `sleep 0.1` gets, in 29 s. README.md says that each waiting copy gets `timeout` once no other can move,
+  and that they're stuck if none goes on. Here none ends, reaches a checkpoint or changes a file.
+
+### Bug 5: the shortened story shows a failure that the exercise can't have, and hides the real one
+The exercise has `kills 1`. A waits for B's work, so it's stuck if B is killed at "preparing".
+
+```sh
+if [ "$EXAMINER_COPY" = B ]; then checkpoint preparing; sleep 2; : > ready
+else until [ -e ready ]; do checkpoint waiting; sleep 0.01; done; fi
+exec 9> lock; flock 9
+read -r n < counter; checkpoint read; echo $((n + 1)) > counter
+```
+
+- **It did:** `FAILED: stuck.`, with the steps `A A A`. The story has no copy B and no kill, so A seems to
+  hang with nothing done to it. With B there, those steps pass: add `promise check true`, which keeps every
+  copy, and `--replay "A A A"` says PASSED.
+- **Right:** FAILED, with a story in which B is killed. NOTES.md and README.md say that a story leaves a
+  copy out only if its steps also fail with that copy there.
+
+### Bug 6: a right bash program fails if it has job control on
+Scripts use `set -m` to give a background job its own process group. Run this one by bash.
+
+```sh
+set -m
+exec 9> lock; flock 9 || exit 1
+read -r n < counter; checkpoint read; echo $((n + 1)) > counter
+```
+
+- **It did:** `FAILED: copy B exits with code 1.`, with the steps `A B A B`, just after B `waits for lock,
+  held by A`. With `set -em` and a bare `flock 9`, the code is 147, which is 128 plus SIGSTOP.
+- **Right:** PASSED, as it is without `set -m`. B only waited for a paused copy's lock, and the one signal
+  that it could have got was the examiner's. Run freely, four copies finished with the right count in 100
+  tries of 100.
+
+### Bug 7: a check that succeeds is said not to have finished, at random
+The program is examples/flock.sh, and the exercise has `copies 3` and this line:
+
+    promise check bash -c 'read -r n < <(cat counter); [ $n = $FINISHED ]'
+
+- **It did:** pass in 5 examinations of 10. The other 5 had no report, only `examiner: the exercise's check
+  didn't finish: "sh": its output may be truncated`. A check that leaves a job running gets that line and
+  code 2 at once, even `sleep 100 >/dev/null 2>&1 & true`.
+- **Right:** PASSED each time. README.md promises that the "shell command succeeds", and it did, long
+  before `timeout`.
+
+### For the owner to decide
+I saw each of these too.
+
+9. **A wait can time out on a paused holder without `long-waits`,** though README.md says in bold that it
+   isn't made to. That holds for a retry that has a checkpoint and changes nothing. A takeover after 30
+   tries fails at once if its loop has `sleep 0.01` in place of the checkpoint. So does a loop that logs
+   each try and exits with code 1 at the 15th. Students with the same locking get different verdicts.
+10. **A teacher's typo can fail every student.** With `promise check python3 "$EXERCISE_FOLDER/verfy.py"`
+    and no such file, a right program gets FAILED and code 1. So it does with `sh` for `python3`. The same
+    mistake with no interpreter gets code 2, as NOTES.md says of a check that can't run. Likewise a
+    program that's removed during the examination gets FAILED if it's run by `--with`, and code 2 if not.
+11. **Output that's still on its way is lost when a copy ends,** since its helpers are killed. A bash
+    program that ends with `exec > >(tee -a log); echo done` failed a check that counts the log's lines.
+12. **A lock outside the scratch folder outlives its schedule.** examples/lock-folder.sh, with an absolute
+    path for its lock and `kills 1`, gets a story of B stuck by itself "in a fresh folder", with no kill.
+13. **Two messages mislead.** A lock on the scratch folder itself, by `exec 9< .; flock 9`, is shown as on
+    "a file not in the folder". A script with Windows line endings is refused with "no such file or
+    folder", after the name of a file that's there.
