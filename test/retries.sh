@@ -1,0 +1,54 @@
+#!/bin/sh
+# Copies that retry while another is held at a checkpoint in its own retry.
+set -e
+. "$(dirname "$0")/helpers.sh"
+
+# limits LINE...: writes an exercise about a counter.
+limits() { exercise 'patience 5s' 'file counter 0' 'promise count counter' "$@"; }
+
+# passes COUNT PROGRAM: the first COUNT schedules keep every promise.
+passes() {
+  examine 0 --schedules "$1" exercise "$2"
+  printf '%s\n' "PASSED: tried $1 schedules, and every promise was kept." \
+    'There are more, which a larger --schedules would try.' | diff - out
+}
+
+crossed='if [ $EXAMINER_COPY = B ]; then exec 3> till 4> ledger; pause=0.1; else exec 3> ledger 4> till; pause=0.01; fi'
+
+limits 'timeout 1s'
+counter lets-go "$crossed"'
+while :; do flock 3; checkpoint "has one"; flock -n 4 && break; flock -u 3; sleep $pause; done' ''
+passes 3 lets-go
+
+counter guarded 'exec 9> guard
+while :; do flock 9; checkpoint looking; [ -e lock ] || break; flock -u 9; sleep 0.01; done
+: > lock; flock -u 9' 'flock 9; rm lock; flock -u 9'
+passes 4 guarded
+
+limits 'timeout 500ms'
+counter holds-on "$crossed"'
+flock 3; while :; do checkpoint "has one"; flock -n 4 && break; sleep $pause; done' ''
+examine 1 --replay 'A B B A A B' exercise holds-on
+diff - out <<'END'
+FAILED: stuck. Every copy that's left was given time to go on, and none did.
+
+turn | copy A                    | copy B                    | files
+-----+---------------------------+---------------------------+---------------
+     |                           |                           | counter: "0"
+1    | reaches "has one"         |                           | ledger: empty
+     |                           |                           | till: empty
+     |                           |                           | A locks ledger
+2    |                           | reaches "has one"         | B locks till
+3    |                           | is back at "has one"      |
+4    | is back at "has one"      |                           |
+5    | never gets past "has one" |                           |
+6    |                           | never gets past "has one" |
+
+Files at the end:
+  counter: "0"
+  ledger: empty
+  till: empty
+
+Tried 1 schedule. This one failed again in a fresh folder.
+To run it yourself, add: --replay "A B B A A B"
+END
