@@ -28,6 +28,9 @@ pub type Op =
   | follow(leader: CopyId)  // The others wait here until the leader has come by.
   | lose_patience  // From here on, a wait for a lock times out, and the copy carries on without it.
   | go_back_if_locked(ops: Size)
+  | go_back(ops: Size)
+  | skip_if_unlocked(ops: Size)  // It looks at the lock folder.
+  | skip_if_free(crossed: LockId, ops: Size)
 
 data Process {
   at: Size = 0,
@@ -116,6 +119,14 @@ fn Toy.run(edit self, who: CopyId, deadline: MonotonicTime) -> Report {
       :go_back_if_locked(ops) => if @has_lock_folder {
         @processes[who].at -= ops
         continue
+      }
+      :go_back(ops) => {
+        @processes[who].at -= ops
+        continue
+      }
+      :skip_if_unlocked(ops) => if not @has_lock_folder { @processes[who].at += ops }
+      :skip_if_free(crossed, ops) => if @holders[(crossed + who) % 2] is none {
+        @processes[who].at += ops
       }
       :log_forever => return :silent
       :sleep(length) => {

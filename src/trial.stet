@@ -181,6 +181,17 @@ pub fn play(edit stage: any Stage, exercise: Exercise, plan: Plan) -> Run {
     every who: CopyId { stage.standing(who) is not :held }
   }
 
+  // When it's called stuck, a copy is waiting for permission only if no other is left to need it.
+  claim if succeeds and result.outcome is :broken(:stuck) {
+    every who: CopyId {
+      if stage.standing(who) is :held {
+        every other in 0..exercise.copies {
+          other == who or not plan.cast.has(other) or stage.standing(other) is :ended(_)
+        }
+      }
+    }
+  }
+
   // Nor is a run judged without a look at whether a waiting copy has moved since the last turn.
   claim before final_outcome(_, _, _) {
     after take_turn(_, _, _, _, _) returned _ { notice_late_movers returned _ }

@@ -151,6 +151,46 @@ test "nor if its holder is slow" (steps: List<(OneOfThree, schedule.Action)>) {
   expect outcome_of(program, 0, steps, timeout: 1m) == :kept
 }
 
+type CheckpointCount = Int where 1 <= it <= 3
+type PauseMs = Int where 1 <= it <= 500
+
+// Takes `lock`, and passes some checkpoints with it. Then it lets go, sleeps and starts again,
+// unless `way_out` skips those three.
+fn retry(lock: Op, checkpoints: Int, way_out: Op, pause: Duration) -> List<Op> {
+  [lock]
+    + List.filled_by(checkpoints, at => Op.checkpoint("try {at}"))
+    + [way_out, Op.unlock_all, Op.sleep(pause), Op.go_back(checkpoints + 4)]
+}
+
+fn guarded_increment(checkpoints: Int, pause: Duration) -> List<Op> {
+  retry(:flock(0), checkpoints, :skip_if_unlocked(3), pause)
+    + [Op.mkdir(false), Op.unlock_all]
+    + increment
+    + [Op.flock(0), Op.rmdir]
+}
+
+test "no schedule fails a program that lets go of one lock while it waits for another" (
+  steps: List<(OneOfThree, schedule.Action)>,
+  checkpoints: CheckpointCount,
+  pause: PauseMs,
+) {
+  crossed = retry(:flock_crossed(0), checkpoints, :skip_if_free(1, 3), 1ms * pause)
+    + [Op.flock_crossed(1)]
+    + increment
+  expect outcome_of(crossed, 1, steps) == :kept
+  expect outcome_of(guarded_increment(checkpoints, 1ms * pause), 0, steps) == :kept
+}
+
+test "but if the other is stale, they're stuck, however often the first changes hands" (
+  steps: List<(OneOfThree, schedule.Action)>,
+  checkpoints: CheckpointCount,
+  pause: PauseMs,
+) {
+  // Whoever gets the lock folder never removes it.
+  program = guarded_increment(checkpoints, 1ms * pause)
+  expect outcome_of(program[..program.size - 2], 0, steps) == :broken(:stuck)
+}
+
 type Hindrance = first_lock | second_lock | folder | slowness
 
 test "copies that hang are called stuck or deadlocked, however the others wait" (
