@@ -41,6 +41,13 @@ END
 examine 0 --replay "A B B A A B" exercise late
 says 'reaches "backs off"'
 
+# A ends during B's last chance, and B needs another.
+exercise 'patience 200ms' 'timeout 1s' 'promise gone nothing'
+student ends-late <<'END'
+if [ "$EXAMINER_COPY" = A ]; then sleep 1.9; else sleep 3; fi
+END
+examine 0 --replay "A B A B" exercise ends-late
+
 # The kernel sees both waiters, so a program that handles EDEADLK gets it.
 cat > refused.py <<'END'
 import fcntl, os
