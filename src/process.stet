@@ -186,6 +186,9 @@ pub fn Running.freeze(edit self) {
 }
 
 fn Running.signal_all(self, signal: unix.SignalKind) {
+  // Once a copy's ending is collected, its process id may be another's.
+  proved require @ending is none
+
   if Exec.signal(@child, signal, true) is :failed(reason) and reason is not :missing {
     fail Trouble { message: "can't signal {@name}: {reason}" }
   }
