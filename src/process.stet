@@ -82,7 +82,7 @@ pub fn Running.start(words: [Text], folder: Path, who: CopyId) -> Running {
 }
 
 pub fn Running.resume(edit self) {
-  if @is_frozen { @signal_all(:cont) }
+  if @is_frozen and @ending is none { @signal_all(:cont) }
   @is_frozen = false
   if not @is_at_checkpoint { return }
 
@@ -177,6 +177,7 @@ pub fn Running.abandon(self) {
 
 // SIGSTOP takes a process out of a lock's queue, and SIGCONT has it ask for the lock again.
 pub fn Running.freeze(edit self) {
+  if @ending is not none { return }
   @is_frozen = true
   loop {
     @signal_all(:stop)
