@@ -22,6 +22,7 @@
 11. If my exercise allows no long waits, my report is as it was.
 12. No copy or check runs more than a second past my time limit.
 13. If the examination ends within my limit, my report is just as it is without one.
+14. My copy is never called stuck just because the examiner is holding back the copy that it waits for.
 
 ## Other rules
 - A program that doesn't act the same each time can pass. If that made a planned step impossible, the
@@ -32,6 +33,11 @@
   can move. So a program that's slower than `patience` is tried in fewer orders.
 - Copies that have had a last chance run on during the others' last chances, and may race for a lock
   that's freed then. They're stopped again before any other turn.
+- When copies run together after their last chances, that's no turn, and the story doesn't show it. They
+  pass at once the checkpoints of any loop that one of them was waiting in, where `promise alone` isn't
+  watched. A copy's first arrival at one of those starts the `timeout` again.
+- They go on if one ends or reaches any other checkpoint, and it then has the next turn. They also go on
+  if the files or the locks differ when the `timeout` is up, and don't change back within another.
 - In a long wait, a lap ends at the first checkpoint at which the copy stood in that wait. No lap begins
   after `timeout`. One that's under way then may last `patience` in all, or `timeout` if that's less.
   After that the copy is stopped where it is.

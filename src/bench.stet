@@ -122,6 +122,14 @@ Bench is Stage {
     @started(who).await_report(limit, contested)
   }
 
+  fn release(edit self, who: CopyId) { @started(who).resume() }
+
+  fn await_news(self) {
+    var sources = List<exec.Awaited>()
+    for _, running in @copies { sources += running.news_sources() }
+    process.await_news(sources)
+  }
+
   fn freeze(edit self, who: CopyId) {
     if not @started(who).is_frozen { @started(who).freeze() }
   }

@@ -2,8 +2,9 @@
 //
 // Only one copy runs at a time. One that can't get on is set aside as waiting, and is tried again
 // when what it may be waiting for has changed. Once nobody else can move, it gets a last chance.
-// If it then goes on by itself, the others may too, so they're tried again. While another copy is
-// paused it may be given a long wait, which is an ordinary turn as far as the others are concerned.
+// If it then goes on by itself, the others may too, so they're tried again. If none does, and one
+// is held at a checkpoint, they're all set loose together. While another copy is paused, a waiting
+// one may be given a long wait, which is an ordinary turn as far as the others are concerned.
 import ./exercise { Exercise }
 import ./scene { Scene }
 import ./schedule { CopyId, Step }
@@ -209,6 +210,39 @@ pub fn Board.choices(self) -> List<Step> {
 pub fn Board.are_all_waiting(self) -> Bool {
   @statuses.any(status => status is :waiting(_, _))
     and not @statuses.any(status => status is :paused(_) | :waiting(_, :due))
+}
+
+pub fn Board.waiters(self) -> List<CopyId> {
+  var found = List<CopyId>()
+  for who, status in @statuses {
+    if status is :waiting(_, _) { found.push(who) }
+  }
+
+  found
+}
+
+// Whether a waiting copy is held at a checkpoint, though another may be waiting for it.
+pub fn Board.holds_one_back(self) -> Bool {
+  @waiters().size > 1 and @statuses.any(status => status is :waiting(:circling(_), _))
+}
+
+// The checkpoints in the loop of each copy that's going in circles.
+pub fn Board.retry_checkpoints(self) -> Set<(CopyId, Text)> {
+  var found = Set<(CopyId, Text)>()
+  for visit in @visits {
+    if @statuses[visit.who] is :waiting(:circling(_), _) {
+      found.add((visit.who, visit.checkpoint))
+    }
+  }
+
+  found
+}
+
+// Records that the waiting copies have all been let go at once, and so may be anywhere.
+pub fn Board.set_loose(edit self) {
+  for edit status in @statuses {
+    if status is :waiting(_, _) { status = :waiting(:silent, :spent) }
+  }
 }
 
 // Records a turn, or one of the reports in a long wait, and the scene that it left.

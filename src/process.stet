@@ -112,13 +112,19 @@ pub fn Running.await_report(edit self, limit: Duration, contested: [Int]) -> Rep
       :silent => if is_late { return report }
     }
 
-    _ = tasks.limit_waits(poll_interval, () => Exec.wait_for_any([
-      :child(@child.id()),
-      :readable(@announcements.reader.id()),
-      :readable(@output.reader.id()),
-    ]))
-    if not tasks.yield_now() { fail interrupted() }
+    await_news(@news_sources())
   }
+}
+
+pub fn Running.news_sources(self) -> List<exec.Awaited> {
+  if @ending is not none { return [] }
+  [:child(@child.id()), :readable(@announcements.reader.id()), :readable(@output.reader.id())]
+}
+
+// See `Stage.await_news`.
+pub fn await_news(sources: [exec.Awaited]) {
+  _ = tasks.limit_waits(poll_interval, () => Exec.wait_for_any(sources))
+  if not tasks.yield_now() { fail interrupted() }
 }
 
 pub fn Running.peek(edit self) -> Report {

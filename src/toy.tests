@@ -24,6 +24,7 @@ pub type Op =
   | rmdir
   | exit_if(counter: Int, code: Int)
   | sleep(Duration)
+  | back_off(Duration)  // Each copy sleeps for a different time, or they'd retry in step forever.
   | log_forever
   | follow(leader: CopyId)  // The others wait here until the leader has come by.
   | lose_patience  // From here on, a wait for a lock times out, and the copy carries on without it.
@@ -38,6 +39,9 @@ data Process {
   standing: Standing = :loose,
   wakes_at: MonotonicTime? = none,
   is_left_running: Bool = false,
+  // A copy that's released runs whenever it's looked at, until it has something to report.
+  is_released: Bool = false,
+  unreported: Report? = none,
   is_impatient: Bool = false,
   tries: Int = 0,
 }
@@ -45,6 +49,9 @@ data Process {
 // An impatient copy waits this long for a flock, and tries this often to make the folder.
 const flock_timeout = 2s
 const max_tries = 30
+
+// Copies that run together take this long from one checkpoint to the next.
+const tick = 50ms
 
 type Processes = List<Process> where it.size == 26
 
@@ -59,7 +66,7 @@ pub type Toy {
 
 pub fn Toy.new(program: [Op]) -> Toy { Toy { program } }
 
-fn Toy.release(edit self, who: CopyId) {
+fn Toy.unlock_all(edit self, who: CopyId) {
   for edit holder in @holders {
     if holder == who { holder = none }
   }
@@ -71,6 +78,12 @@ fn Toy.wanted(self, who: CopyId) -> LockId? {
     :flock_crossed(lock) => (lock + who) % 2
     else => none
   }
+}
+
+fn Toy.sleeps_past(edit self, who: CopyId, length: Duration, deadline: MonotonicTime) -> Bool {
+  wakes_at = @processes[who].wakes_at.take() else (Clock.monotonic() + length)
+  if wakes_at > deadline { @processes[who].wakes_at = wakes_at }
+  wakes_at > deadline
 }
 
 fn Toy.run(edit self, who: CopyId, deadline: MonotonicTime) -> Report {
@@ -95,7 +108,7 @@ fn Toy.run(edit self, who: CopyId, deadline: MonotonicTime) -> Report {
           @holders[lock] = who
         }
       }
-      :unlock_all => @release(who)
+      :unlock_all => @unlock_all(who)
       :mkdir(announces) if @has_lock_folder => {
         @processes[who].tries += 1
         if not @processes[who].is_impatient or @processes[who].tries < max_tries {
@@ -109,7 +122,7 @@ fn Toy.run(edit self, who: CopyId, deadline: MonotonicTime) -> Report {
       :mkdir(_) | :mkdir_noting_retries => @has_lock_folder = true
       :rmdir => @has_lock_folder = false
       :exit_if(counter, code) => if @counter == counter {
-        @release(who)
+        @unlock_all(who)
         return :exited(code)
       }
       :follow(leader) => if who != leader and @processes[leader].at <= @processes[who].at {
@@ -129,19 +142,14 @@ fn Toy.run(edit self, who: CopyId, deadline: MonotonicTime) -> Report {
         @processes[who].at += ops
       }
       :log_forever => return :silent
-      :sleep(length) => {
-        wakes_at = @processes[who].wakes_at.take() else (Clock.monotonic() + length)
-        if wakes_at > deadline {
-          @processes[who].wakes_at = wakes_at
-          return :silent
-        }
-      }
+      :sleep(length) => if @sleeps_past(who, length, deadline) { return :silent }
+      :back_off(length) => if @sleeps_past(who, length + tick * who, deadline) { return :silent }
     }
 
     @processes[who].at += 1
   }
 
-  @release(who)
+  @unlock_all(who)
   :exited(0)
 }
 
@@ -158,8 +166,9 @@ pub Toy is Stage {
     // Only in a last chance may another copy be running.
     if limit == counting.patience { expect @has_stopped_all_but(who) }
 
-    report = @run(who, Clock.monotonic() + limit)
-    _ = tasks.sleep(1s)
+    report = @processes[who].unreported.take() else @run(who, Clock.monotonic() + limit)
+    if limit > 0s { _ = tasks.sleep(1s) }
+    @processes[who].is_released = false
     @processes[who].is_left_running = report is :blocked(_) | :silent
     @log_lines += @processes.count(
       process => process.is_left_running and @program.get(process.at) is some(:log_forever)
@@ -173,16 +182,35 @@ pub Toy is Stage {
     report
   }
 
-  fn freeze(edit self, who: CopyId) { @processes[who].is_left_running = false }
+  fn release(edit self, who: CopyId) {
+    edit process = @processes[who]
+    process.standing = :loose
+    process.is_left_running = true
+    process.is_released = true
+  }
+
+  fn await_news(self) { _ = tasks.sleep(tick) }
+
+  fn freeze(edit self, who: CopyId) {
+    @processes[who].is_left_running = false
+    @processes[who].is_released = false
+  }
 
   fn peek(edit self, who: CopyId) -> Report {
+    if @processes[who].unreported is some(report) { return report }
+    if @processes[who].is_released {
+      report = @run(who, Clock.monotonic())
+      if report is not :blocked(_) | :silent { @processes[who].unreported = report }
+      return report
+    }
+
     if @wanted(who) is some(lock) { :blocked(lock) } else { :silent }
   }
 
   fn kill(edit self, who: CopyId) {
     expect @processes[who].standing is :held and @has_stopped_all_but(who)
     @processes[who].standing = :ended(:signaled(9))
-    @release(who)
+    @unlock_all(who)
   }
 
   fn abandon(self) { panic("a toy has no troubles") }

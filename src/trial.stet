@@ -41,7 +41,19 @@ pub trait Stage {
       }
     }
 
-  // Stops a copy between checkpoints, until its next `advance`.
+  // Lets a copy run on, and doesn't wait to see what it does.
+  release(edit self, who: CopyId) fails Trouble | io.Error
+    claim if succeeds { @standing(who) is not :held }
+    claim if succeeds {
+      every other: CopyId {
+        other == who or @standing(other) == (old self).standing(other)
+      }
+    }
+
+  // Waits for a moment, or until a copy may have something to report.
+  await_news(self) fails Trouble
+
+  // Stops a copy between checkpoints, until its next `advance` or `release`.
   freeze(edit self, who: CopyId) fails Trouble | io.Error
     claim if succeeds {
       every other: CopyId { @standing(other).follows((old self).standing(other)) }
@@ -246,7 +258,7 @@ pub fn play(edit stage: any Stage, exercise: Exercise, plan: Plan) -> Run {
     }
 
     if state.choices().is_empty() {
-      notice_late_movers(edit stage, edit state) catch e {
+      confirm_standstill(edit stage, edit state, timeout) catch e {
         stage.abandon()
         fail e
       }
@@ -430,6 +442,54 @@ fn give_last_chance(
   }
 
   state.set_retry(who, :spent)
+}
+
+// Makes sure that the copies get nowhere, now that each has had its last chance. Any that does go
+// on is due a turn.
+fn confirm_standstill(edit stage: any Stage, edit state: Board, timeout: Duration) {
+  notice_late_movers(edit stage, edit state)
+  if state.choices().is_empty() and state.holds_one_back() {
+    run_together(edit stage, edit state, timeout)
+  }
+}
+
+// Lets all the copies that are left run at once for `timeout`, since each may need a lock that
+// another always has at its checkpoint. This is no turn. If one goes on, its next turn shows that.
+//
+// The checkpoints of a retry loop are passed at once. Locks and files may change hands at every
+// lap, so a change counts as going on only if another `timeout` doesn't undo it.
+fn run_together(edit stage: any Stage, edit state: Board, timeout: Duration) {
+  left = state.waiters()
+  var retries = state.retry_checkpoints()
+  state.set_loose()
+  for who in left { stage.release(who) }
+
+  var deadline = Clock.monotonic() + timeout
+  loop {
+    now = Clock.monotonic()
+    is_as_before = now >= deadline and stage.look() == state.scene
+    for who in left {
+      match stage.peek(who) {
+        :blocked(_) | :silent => {}
+        :checkpoint(name) if retries.any(((_, known)) => known == name) => {
+          // A copy that has only just joined the others' loop gets as long in it as they did.
+          if retries.add((who, name)) { deadline = Clock.monotonic() + timeout }
+          _ = stage.advance(who, 0s, [])
+          stage.release(who)
+        }
+        :checkpoint(_) | :exited(_) | :signaled(_) => {
+          state.set_retry(who, :due)
+          return
+        }
+      }
+    }
+
+    if is_as_before and now >= deadline { return }
+    if now >= deadline + timeout { break }
+    stage.await_news()
+  }
+
+  for who in left { state.set_retry(who, :due) }
 }
 
 // A copy may have moved during another's last chance, and now be paused with the lock in its hands.

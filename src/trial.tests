@@ -159,7 +159,7 @@ type PauseMs = Int where 1 <= it <= 500
 fn retry(lock: Op, checkpoints: Int, way_out: Op, pause: Duration) -> List<Op> {
   [lock]
     + List.filled_by(checkpoints, at => Op.checkpoint("try {at}"))
-    + [way_out, Op.unlock_all, Op.sleep(pause), Op.go_back(checkpoints + 4)]
+    + [way_out, Op.unlock_all, Op.back_off(pause), Op.go_back(checkpoints + 4)]
 }
 
 fn guarded_increment(checkpoints: Int, pause: Duration) -> List<Op> {

@@ -52,3 +52,16 @@ Files at the end:
 Tried 1 schedule. This one failed again in a fresh folder.
 To run it yourself, add: --replay "A B B A A B"
 END
+
+# Copies that get nowhere are stuck, though a guard changes hands or files come and go meanwhile.
+limits 'copies 4' 'kills 1' 'timeout 300ms'
+examine 1 --replay 'A A kill-A B C D' exercise guarded
+says 'FAILED: stuck'
+counter linking 'while :; do mine=$(mktemp -p .); ln $mine lock && break; rm $mine; checkpoint busy; done' 'rm lock'
+examine 1 --replay 'A kill-A B C D' exercise linking
+says 'FAILED: stuck'
+
+# B gets the guard once A is let go, and then keeps it for longer than the timeout.
+limits 'timeout 500ms'
+sed 's/rm lock/[ $EXAMINER_COPY = A ] || sleep 1.5; &/' guarded > lingering
+examine 0 --replay 'B B A B' --with sh exercise lingering
