@@ -1,0 +1,41 @@
+#!/bin/sh
+# Copies whose waits for a lock time out, and are tried again.
+set -e
+. "$(dirname "$0")/helpers.sh"
+
+# crossed NAME WAIT: makes a program whose copies take two locks in opposite orders.
+crossed() {
+  counter "$1" 'if [ $EXAMINER_COPY = B ]; then exec 3> till 4> ledger; else exec 3> ledger 4> till; fi
+flock 3; checkpoint "has one"
+'"$2" ''
+}
+
+# limits LINE...: writes an exercise in which an endless schedule soon runs out of turns.
+limits() { exercise 'patience 5s' 'turns 10' 'file counter 0' 'promise count counter' "$@"; }
+
+says_standstill() { grep -qE '^FAILED: (stuck|deadlock)' out || fail "it's neither stuck nor a deadlock"; }
+
+# stands_still STEPS PROGRAM: the first run and its repeat end alike, with no more turns.
+stands_still() {
+  examine 1 --replay "$1" exercise "$2"
+  says_standstill
+  says "--replay \"$1\""
+}
+
+limits
+crossed slow 'until flock -w 1 4; do sleep 1; done'
+examine 1 --time-limit 200s exercise slow
+says_standstill
+says 'Tried 3 schedules.'
+
+# A wait may be shorter than the timeout or as long, and so may the sleep, if there is one.
+limits 'timeout 600ms'
+for times in '0.05 0.05' '0.2 0.2' '0.1 0' '0.6 0.6' '0.1 2'; do
+  set -- $times
+  crossed retrying "until flock -w $1 4; do sleep $2; done"
+  stands_still 'A B B A A B' retrying
+done
+
+# Only the copy that has the last of the last chances retries.
+crossed one-sided 'until flock -w $([ $EXAMINER_COPY = A ] && echo 60 || echo 0.1) 4; do sleep 0.1; done'
+stands_still 'A B B A A B' one-sided
