@@ -26,6 +26,8 @@ pub type Op =
   | sleep(Duration)
   | back_off(Duration)  // Each copy sleeps for a different time, or they'd retry in step forever.
   | log_forever
+  // It never gets on. Each look finds it waiting for the next of these locks, or just asleep.
+  | waver(List<LockId?>)
   | follow(leader: CopyId)  // The others wait here until the leader has come by.
   | lose_patience  // From here on, a wait for a lock times out, and the copy carries on without it.
   | go_back_if_locked(ops: Size)
@@ -44,6 +46,7 @@ data Process {
   unreported: Report? = none,
   is_impatient: Bool = false,
   tries: Int = 0,
+  looks: Size = 0,
 }
 
 // An impatient copy waits this long for a flock, and tries this often to make the folder.
@@ -142,6 +145,11 @@ fn Toy.run(edit self, who: CopyId, deadline: MonotonicTime) -> Report {
         @processes[who].at += ops
       }
       :log_forever => return :silent
+      :waver(waits) => {
+        @processes[who].looks += 1
+        some(lock) = waits[@processes[who].looks % waits.size] else return :silent
+        return :blocked((lock + who) % 2)
+      }
       :sleep(length) => if @sleeps_past(who, length, deadline) { return :silent }
       :back_off(length) => if @sleeps_past(who, length + tick * who, deadline) { return :silent }
     }
@@ -198,7 +206,7 @@ pub Toy is Stage {
 
   fn peek(edit self, who: CopyId) -> Report {
     if @processes[who].unreported is some(report) { return report }
-    if @processes[who].is_released {
+    if @processes[who].is_released or @program.get(@processes[who].at) is some(:waver(_)) {
       report = @run(who, Clock.monotonic())
       if report is not :blocked(_) | :silent { @processes[who].unreported = report }
       return report

@@ -1,4 +1,4 @@
-import ./toy { Op, Toy, counting, increment }
+import ./toy { LockId, Op, Toy, counting, increment }
 
 const with_kills = Exercise { ..counting, max_kills: 1 }
 
@@ -206,6 +206,15 @@ test "copies that hang are called stuck or deadlocked, however the others wait" 
 
   expect outcome_of([Op.checkpoint("start")] + program + [Op.log_forever], 1, steps)
     is :broken(:stuck | :deadlocked)
+}
+
+test "copies that get nowhere have one last chance each, however they wait" (
+  first: LockId?,
+  later: List<LockId?>,
+) {
+  program: List<Op> = [:flock_crossed(0), :checkpoint("has one"), :waver([first] + later)]
+  run = toy.play(program, Exercise { ..counting, max_turns: 10 }, "A B B A")
+  expect run.outcome is :broken(:stuck | :deadlocked) and run.turns.size == 6
 }
 
 // Every pick is a step that's possible, so long waits come up often.
