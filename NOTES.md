@@ -23,6 +23,8 @@
 12. No copy or check runs more than a second past my time limit.
 13. If the examination ends within my limit, my report is just as it is without one.
 14. My copy is never called stuck just because the examiner is holding back the copy that it waits for.
+15. If none of my copies ends, reaches a checkpoint, or changes a file or a lock, I get a verdict, however
+    they wait.
 
 ## Other rules
 - A program that doesn't act the same each time can pass. If that made a planned step impossible, the
@@ -33,6 +35,10 @@
   can move. So a program that's slower than `patience` is tried in fewer orders.
 - Copies that have had a last chance run on during the others' last chances, and may race for a lock
   that's freed then. They're stopped again before any other turn.
+- A copy that times out and begins another wait for a lock, in the second half of its last chance or later,
+  counts as silent. So copies that keep retrying are stuck, and not deadlocked.
+- If a copy has begun or left a wait for a lock since its last chance, the copies run together too, as when
+  one is held at a checkpoint. If none goes on, they're stuck.
 - When copies run together after their last chances, that's no turn, and the story doesn't show it. They
   pass at once the checkpoints of any loop that one of them was waiting in, where `promise alone` isn't
   watched. A copy's first arrival at one of those starts the `timeout` again.

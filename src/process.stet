@@ -31,6 +31,26 @@ pub type Running {
   is_at_checkpoint: Bool = false,
   pub readonly is_frozen: Bool = false,
   ending: Report? = none,
+  watch: Watch = Watch {},
+}
+
+// A copy's waits for locks since its latest turn began. One that keeps timing out and trying again
+// may be found in a wait or between two, by chance, and then a run wouldn't repeat. So it's called
+// restless, and reported as silent, if it begins a further wait once half of the turn is over.
+type Watch {
+  halfway: MonotonicTime? = none,
+  latest: procfs.LockWait? = none,
+  is_restless: Bool = false,
+}
+
+fn Watch.note(edit self, wait: procfs.LockWait, now: MonotonicTime) {
+  is_further = @latest is some(earlier) and earlier != wait
+  if is_further and @halfway is some(halfway) and now >= halfway { @is_restless = true }
+  @latest = wait
+}
+
+fn Watch.steadied(self, report: Report) -> Report {
+  if report is :blocked(_) and @is_restless { :silent } else { report }
 }
 
 pub spec fn Running.standing(self) -> Standing {
@@ -98,9 +118,10 @@ pub fn Running.resume(edit self) {
 // See `Stage.advance`.
 pub fn Running.await_report(edit self, limit: Duration, contested: [Int]) -> Report {
   deadline = Clock.monotonic() + limit
+  @watch = Watch { halfway: deadline - limit / 2 }
   loop {
     is_late = Clock.monotonic() >= deadline
-    report = @peek()
+    report = @observe()
     match report {
       :checkpoint(_) => {
         @heard.remove_range(0, @heard.find_or_end('\n') + 1)
@@ -108,8 +129,8 @@ pub fn Running.await_report(edit self, limit: Duration, contested: [Int]) -> Rep
         return report
       }
       :exited(_) | :signaled(_) => return report
-      :blocked(inode) => if is_late or contested.has(inode) { return report }
-      :silent => if is_late { return report }
+      :blocked(inode) if contested.has(inode) => return report
+      :blocked(_) | :silent => if is_late { return @watch.steadied(report) }
     }
 
     await_news(@news_sources())
@@ -128,6 +149,11 @@ pub fn await_news(sources: [exec.Awaited]) {
 }
 
 pub fn Running.peek(edit self) -> Report {
+  report = @observe()
+  @watch.steadied(report)
+}
+
+fn Running.observe(edit self) -> Report {
   @listen()
   (line, rest) = @heard.cut('\n')
   if line.size >= max_announcement_bytes {
@@ -138,7 +164,9 @@ pub fn Running.peek(edit self) -> Report {
 
   if rest is not none { return :checkpoint(line.trim().utf8_lossy()) }
   if @ending is some(report) { return report }
-  if procfs.awaited_inode(Exec.pid(@child)) is some(inode) { :blocked(inode) } else { :silent }
+  wait = procfs.lock_wait(Exec.pid(@child)) else return :silent
+  @watch.note(wait, Clock.monotonic())
+  :blocked(wait.inode)
 }
 
 fn Running.listen(edit self) {

@@ -6,6 +6,9 @@ import io
 import unix
 
 pub data Thread { pid: Int, id: Int, state: u8, group: Int, start_time: Int }
+
+// `naps` counts the times that the thread has gone to sleep, so no two waits are equal.
+pub data LockWait { inode: Int, thread: Int, naps: Int? }
 pub data HeldLock { inode: Int, is_shared: Bool, range: Text }
 
 // The threads of a process and of all its descendants.
@@ -34,14 +37,21 @@ pub fn Thread.is_asleep(self) -> Bool { @state == 'S' }
 // A thread in any other state can't act before it handles a SIGSTOP.
 pub fn Thread.can_act(self) -> Bool { @state is 'R' | 'S' }
 
-// The inode of the file that the process, or a descendant, is waiting to lock.
-pub fn awaited_inode(root: Int) -> Int? {
+// The wait for a lock that the process, or a descendant, is in.
+pub fn lock_wait(root: Int) -> LockWait? {
   :ok(machine) = unix.Process.uname(:machine) else return none
   for thread in threads_below(root) {
     if not thread.is_asleep() { continue }
     call = read("/proc/{thread.pid}/task/{thread.id}/syscall")
     descriptor = awaited_descriptor(machine, call) else continue
-    return parse_inode(read("/proc/{thread.pid}/fdinfo/{descriptor}"))
+    return LockWait {
+      inode: try parse_field(read("/proc/{thread.pid}/fdinfo/{descriptor}"), "ino:"),
+      thread: thread.id,
+      naps: parse_field(
+        read("/proc/{thread.pid}/task/{thread.id}/status"),
+        "voluntary_ctxt_switches:",
+      ),
+    }
   }
 
   none
@@ -119,9 +129,9 @@ fn awaited_descriptor(machine: Str, call: Str) -> Int? {
   if is_lock_wait { Int.of(try descriptor.trim_prefix("0x").parse_digits(16)) } else { none }
 }
 
-fn parse_inode(fdinfo: Str) -> Int? {
-  for line in fdinfo.lines() {
-    if line.strip_prefix("ino:") is some(number) { return number.trim().to_int() }
+fn parse_field(text: Str, label: Str) -> Int? {
+  for line in text.lines() {
+    if line.strip_prefix(label) is some(number) { return number.trim().to_int() }
   }
 
   none

@@ -12,7 +12,7 @@ expect awaited_descriptor("x86_64", "72 0x3 0x6 0x7ffc\n") is none
 expect awaited_descriptor("aarch64", "73 0x3 0x2 0x0\n") is none
 expect awaited_descriptor("x86_64", "running\n") is none
 
-expect parse_inode("pos:\t0\nflags:\t0100000\nmnt_id:\t32\nino:\t9977\n") == 9977
+expect parse_field("pos:\t0\nflags:\t0100000\nmnt_id:\t32\nino:\t9977\n", "ino:") == 9977
 
 expect parse_lock("lock:\t1: FLOCK  ADVISORY  WRITE 2377 fe:00:9977 0 EOF")
   == HeldLock { inode: 9977, is_shared: false, range: "" }

@@ -447,14 +447,15 @@ fn give_last_chance(
 // Makes sure that the copies get nowhere, now that each has had its last chance. Any that does go
 // on is due a turn.
 fn confirm_standstill(edit stage: any Stage, edit state: Board, timeout: Duration) {
-  notice_late_movers(edit stage, edit state)
-  if state.choices().is_empty() and state.holds_one_back() {
+  has_one_stirred = notice_late_movers(edit stage, edit state)
+  if state.choices().is_empty() and (has_one_stirred or state.holds_one_back()) {
     run_together(edit stage, edit state, timeout)
   }
 }
 
-// Lets all the copies that are left run at once for `timeout`, since each may need a lock that
-// another always has at its checkpoint. This is no turn. If one goes on, its next turn shows that.
+// Lets all the copies that are left run at once for `timeout`. One may need a lock that another
+// always has at its checkpoint, or its own wait may only just have ended. This is no turn. If a
+// copy goes on, its next turn shows that.
 //
 // The checkpoints of a retry loop are passed at once. Locks and files may change hands at every
 // lap, so a change counts as going on only if another `timeout` doesn't undo it.
@@ -493,7 +494,10 @@ fn run_together(edit stage: any Stage, edit state: Board, timeout: Duration) {
 }
 
 // A copy may have moved during another's last chance, and now be paused with the lock in its hands.
-fn notice_late_movers(edit stage: any Stage, edit state: Board) {
+//
+// Returns whether one has only changed from one way of waiting to another. That earns it no turn,
+// or a wait that times out and is tried again would earn them forever.
+fn notice_late_movers(edit stage: any Stage, edit state: Board) -> Bool {
   proved require agree(stage, state)
   claim if succeeds {
     agree(stage, state) and state.has_moved_only(none, old state)
@@ -502,19 +506,22 @@ fn notice_late_movers(edit stage: any Stage, edit state: Board) {
   claim state.finished() == (old state).finished() and state.killed() == (old state).killed()
   claim identical(state.scene, old state.scene)
 
+  var has_one_stirred = false
   for who in 0..state.statuses.size {
     invariant agree(stage, state) and state.has_moved_only(none, old state)
     invariant state.finished() == (old state).finished() and state.killed() == (old state).killed()
     invariant identical(state.scene, old state.scene)
 
-    has_moved = match state.statuses[who] {
-      :waiting(:lock(inode), _) => stage.peek(who) != :blocked(inode)
-      :waiting(:silent, _) => stage.peek(who) is not :silent
-      else => false
+    :waiting(wait, _) = state.statuses[who] else continue
+    if wait is :circling(_) { continue }
+    match stage.peek(who) {
+      :checkpoint(_) | :exited(_) | :signaled(_) => state.set_retry(who, :due)
+      :blocked(inode) => if wait != :lock(inode) { has_one_stirred = true }
+      :silent => if wait is not :silent { has_one_stirred = true }
     }
-
-    if has_moved { state.set_retry(who, :due) }
   }
+
+  has_one_stirred
 }
 
 fn final_outcome(stage: any Stage, promises: [Promise], state: Board) -> Outcome {
