@@ -24,6 +24,7 @@ pub type Op =
   | rmdir
   | exit_if(counter: Int, code: Int)
   | sleep(Duration)
+  | sleep_of(CopyId, Duration)  // The other copies skip it.
   | back_off(Duration)  // Each copy sleeps for a different time, or they'd retry in step forever.
   | log_forever
   // It never gets on. Each look finds it waiting for the next of these locks, or just asleep.
@@ -151,6 +152,9 @@ fn Toy.run(edit self, who: CopyId, deadline: MonotonicTime) -> Report {
         return :blocked((lock + who) % 2)
       }
       :sleep(length) => if @sleeps_past(who, length, deadline) { return :silent }
+      :sleep_of(only, length) => if who == only and @sleeps_past(who, length, deadline) {
+        return :silent
+      }
       :back_off(length) => if @sleeps_past(who, length + tick * who, deadline) { return :silent }
     }
 

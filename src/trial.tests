@@ -82,6 +82,31 @@ test "a long wait lasts for the timeout, and no longer" {
   expect toy.play(program, with_long_waits, "A B wait-B").turns[2].status == status
 }
 
+type WaitCount = Int where 0 <= it <= 3
+
+// B and C have their long waits while A holds the lock. Then B needs a last chance for each sleep.
+test "each of a copy's own long waits adds twice the timeout to each of its last chances" (
+  own: WaitCount,
+  others: WaitCount,
+  is_first_too_long: Bool,
+  is_second_too_long: Bool,
+) {
+  exercise = Exercise { ..counting, copies: 3, max_long_waits: 6, timeout: 10m }
+  allowed = 10m + 20m * own
+  first = allowed + if is_first_too_long { 1m } else { 0s }
+  second = allowed + if is_second_too_long { 1m } else { 0s }
+  program = [Op.mkdir(false), Op.sleep_of(1, first), Op.checkpoint("awake"), Op.sleep_of(1, second)]
+    + increment
+    + [Op.rmdir]
+
+  // C is done before B gets the lock.
+  waits = "wait-B ".repeat(own) + "wait-C ".repeat(others)
+  run = toy.play(program, exercise, "A B C {waits} A A C C C")
+  expect run.turns.count(turn => turn.step.action is :long_wait) == own + others
+  expect run.outcome
+    == if is_first_too_long or is_second_too_long { Outcome.broken(:stuck) } else { :kept }
+}
+
 const three_point_loop: List<Op> = [
   :checkpoint("one"),
   :checkpoint("two"),
