@@ -18,7 +18,9 @@
 8. If my program acts the same each time, the steps printed with that UNSURE run the very schedule that
    ran out.
 9. No schedule has more long waits than the exercise allows, and no other copy moves during one.
-10. If my program just waits as long as it takes for a paused copy's lock, a long wait never makes it fail.
+10. If my program just waits as long as it takes for a paused copy's lock, a long wait never makes it fail,
+    within this limit: each long wait that a copy has had in the schedule adds twice `timeout` to each of its
+    last chances. A copy that sleeps past that is stuck.
 11. If my exercise allows no long waits, my report is as it was.
 12. No copy or check runs more than a second past my time limit.
 13. If the examination ends within my limit, my report is just as it is without one.
@@ -41,7 +43,8 @@
   one is held at a checkpoint. If none goes on, they're stuck.
 - When copies run together after their last chances, that's no turn, and the story doesn't show it. They
   pass at once the checkpoints of any loop that one of them was waiting in, where `promise alone` isn't
-  watched. A copy's first arrival at one of those starts the `timeout` again.
+  watched. A copy's first arrival at one of those starts the `timeout` again. After long waits, they get the
+  longest of their last chances in place of `timeout`.
 - They go on if one ends or reaches any other checkpoint, and it then has the next turn. They also go on
   if the files or the locks differ when the `timeout` is up, and don't change back within another.
 - In a long wait, a lap ends at the first checkpoint at which the copy stood in that wait. No lap begins

@@ -88,6 +88,7 @@ pub type Board {
   arrivals: Map<(CopyId, Text), Int> = Map(),
   // How often a copy may arrive at a checkpoint without waiting, as its loop was seen to end.
   known_laps: Map<Text, Int> = Map(),
+  long_waits_had: Map<CopyId, Int> = Map(),
   latest: CopyId = 0,
   streak: Size = 0,
 }
@@ -311,7 +312,13 @@ pub fn Board.record(
 // A long wait is one turn, however many reports it has.
 pub fn Board.begin_long_wait(edit self, who: CopyId) {
   @long_waits_left -= 1
+  @long_waits_had.increment(who)
   @count_turn(who)
+}
+
+// A copy's sleeps may have grown in its long waits, so each of those makes this longer.
+pub fn Board.last_chance_length(self, who: CopyId, timeout: Duration) -> Duration {
+  timeout + timeout * 2 * (@long_waits_had.get(who) else 0)
 }
 
 pub fn Board.record_kill(edit self, who: CopyId, scene: Scene) {

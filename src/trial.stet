@@ -427,11 +427,12 @@ fn give_last_chance(
   claim if succeeds { agree(stage, state) and state.has_moved_only(who, old state) }
   claim if succeeds { state.statuses[who] is not :absent | :killed }
 
-  deadline = Clock.monotonic() + timeout
+  length = state.last_chance_length(who, timeout)
+  deadline = Clock.monotonic() + length
   loop {
     invariant agree(stage, state) and state.has_moved_only(who, old state)
 
-    report = stage.advance(who, timeout, [])
+    report = stage.advance(who, length, [])
     state.record(who, report, stage.look())
     if state.statuses[who] is not :waiting(:circling(_), _) or Clock.monotonic() >= deadline {
       break
@@ -453,19 +454,20 @@ fn confirm_standstill(edit stage: any Stage, edit state: Board, timeout: Duratio
   }
 }
 
-// Lets all the copies that are left run at once for `timeout`. One may need a lock that another
-// always has at its checkpoint, or its own wait may only just have ended. This is no turn. If a
-// copy goes on, its next turn shows that.
+// Lets all the copies that are left run at once, for the longest of their last chances. One may
+// need a lock that another always has at its checkpoint, or its own wait may only just have ended.
+// This is no turn. If a copy goes on, its next turn shows that.
 //
 // The checkpoints of a retry loop are passed at once. Locks and files may change hands at every
-// lap, so a change counts as going on only if another `timeout` doesn't undo it.
+// lap, so a change counts as going on only if as long again doesn't undo it.
 fn run_together(edit stage: any Stage, edit state: Board, timeout: Duration) {
   left = state.waiters()
+  length = left.map(who => state.last_chance_length(who, timeout)).max() else timeout
   var retries = state.retry_checkpoints()
   state.set_loose()
   for who in left { stage.release(who) }
 
-  var deadline = Clock.monotonic() + timeout
+  var deadline = Clock.monotonic() + length
   loop {
     now = Clock.monotonic()
     is_as_before = now >= deadline and stage.look() == state.scene
@@ -474,7 +476,7 @@ fn run_together(edit stage: any Stage, edit state: Board, timeout: Duration) {
         :blocked(_) | :silent => {}
         :checkpoint(name) if retries.any(((_, known)) => known == name) => {
           // A copy that has only just joined the others' loop gets as long in it as they did.
-          if retries.add((who, name)) { deadline = Clock.monotonic() + timeout }
+          if retries.add((who, name)) { deadline = Clock.monotonic() + length }
           _ = stage.advance(who, 0s, [])
           stage.release(who)
         }
@@ -486,7 +488,7 @@ fn run_together(edit stage: any Stage, edit state: Board, timeout: Duration) {
     }
 
     if is_as_before and now >= deadline { return }
-    if now >= deadline + timeout { break }
+    if now >= deadline + length { break }
     stage.await_news()
   }
 
