@@ -26,6 +26,7 @@ pub type Op =
   | sleep(Duration)
   | sleep_of(CopyId, Duration)  // The other copies skip it.
   | back_off(Duration)  // Each copy sleeps for a different time, or they'd retry in step forever.
+  | set_alarm(Duration)  // If it's held once that time is up, it gives up in another's turn.
   | log_forever
   // It never gets on. Each look finds it waiting for the next of these locks, or just asleep.
   | waver(List<LockId?>)
@@ -48,6 +49,7 @@ data Process {
   is_impatient: Bool = false,
   tries: Int = 0,
   looks: Size = 0,
+  alarm: MonotonicTime? = none,
 }
 
 // An impatient copy waits this long for a flock, and tries this often to make the folder.
@@ -56,6 +58,8 @@ const max_tries = 30
 
 // Copies that run together take this long from one checkpoint to the next.
 const tick = 50ms
+
+pub const give_up_code = 75
 
 type Processes = List<Process> where it.size == 26
 
@@ -66,6 +70,7 @@ pub type Toy {
   log_lines: Int = 0,
   holders: [CopyId?; 2] = [none, none],
   has_lock_folder: Bool = false,
+  pub readonly alarms_rung: Int = 0,
 }
 
 pub fn Toy.new(program: [Op]) -> Toy { Toy { program } }
@@ -145,6 +150,7 @@ fn Toy.run(edit self, who: CopyId, deadline: MonotonicTime) -> Report {
       :skip_if_free(crossed, ops) => if @holders[(crossed + who) % 2] is none {
         @processes[who].at += ops
       }
+      :set_alarm(length) => @processes[who].alarm = Clock.monotonic() + length
       :log_forever => return :silent
       :waver(waits) => {
         @processes[who].looks += 1
@@ -165,6 +171,18 @@ fn Toy.run(edit self, who: CopyId, deadline: MonotonicTime) -> Report {
   :exited(0)
 }
 
+fn Toy.ring_alarms_of_all_but(edit self, who: CopyId) {
+  for other in 0..@processes.size {
+    if other == who or @processes[other].standing is not :held { continue }
+    if @processes[other].alarm is some(time) and time <= Clock.monotonic() {
+      @processes[other].alarm = none
+      @processes[other].unreported = :exited(give_up_code)
+      @unlock_all(other)
+      @alarms_rung += 1
+    }
+  }
+}
+
 fn Toy.has_stopped_all_but(self, who: CopyId) -> Bool {
   every other, process in @processes { other == who or not process.is_left_running }
 }
@@ -178,6 +196,7 @@ pub Toy is Stage {
     // Only in a last chance may another copy be running.
     if limit == counting.patience { expect @has_stopped_all_but(who) }
 
+    @ring_alarms_of_all_but(who)
     report = @processes[who].unreported.take() else @run(who, Clock.monotonic() + limit)
     if limit > 0s { _ = tasks.sleep(1s) }
     @processes[who].is_released = false

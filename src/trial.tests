@@ -216,6 +216,28 @@ test "but if the other is stale, they're stuck, however often the first changes 
   expect outcome_of(program[..program.size - 2], 0, steps) == :broken(:stuck)
 }
 
+type Seconds = Int where 0 <= it <= 8
+
+test "a copy that gives up at a checkpoint is shown to, and is neither killed nor still inside" (
+  steps: List<(OneOfThree, schedule.Action)>,
+  seconds: Seconds,
+) {
+  var machine = Toy([Op.set_alarm(1s * seconds), Op.checkpoint("start"), Op.flock(0)] + increment)
+  plan = Plan { cast: [0, 1, 2], steps: steps.map(((who, action)) => Step { who, action }) }
+  exercise = Exercise {
+    copies: 3,
+    max_kills: 1,
+    max_long_waits: 1,
+    give_up_code: toy.give_up_code,
+    promises: counting.promises + [:alone(["read"])],
+  }
+
+  run = play(edit machine, exercise, plan)
+  expect run.outcome == :kept
+  expect run.turns.count(turn => turn.status is :gave_up) == machine.alarms_rung
+  expect run.turns.count(turn => turn.step.action is :kill) <= 1
+}
+
 type Hindrance = first_lock | second_lock | folder | slowness
 
 test "copies that hang are called stuck or deadlocked, however the others wait" (
