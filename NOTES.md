@@ -87,6 +87,9 @@
 - A helper whose parent has exited is out of sight. Its locks aren't shown, and if it has left the
   copy's process group it isn't stopped, though it's still killed.
 - A copy counts as asleep on a lock if any of its threads or processes is, even while another works.
+- If a held copy has died of a signal or exited with any code but 0, its next turn shows that, even if the
+  turn is a kill. That kill is used up, but the copy doesn't count as killed. Nor does it count as being at
+  its checkpoint, for `promise alone`.
 - A copy seen to pass a checkpoint without permission, or a checkpoint's name of 4,096 bytes or more,
   ends the examination with code 2. So does a check that can't run or doesn't finish.
 - A file with several names counts towards the folder's size once for each. What's inside a folder that

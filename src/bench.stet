@@ -136,6 +136,8 @@ Bench is Stage {
 
   fn peek(edit self, who: CopyId) -> Report { @started(who).peek() }
 
+  fn has_dropped_out(edit self, who: CopyId) -> Bool { @started(who).has_dropped_out() }
+
   fn kill(edit self, who: CopyId) { @started(who).kill() }
 
   fn abandon(self) {

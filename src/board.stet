@@ -80,7 +80,7 @@ data Visit { who: CopyId, checkpoint: Text, scene: Scene }
 pub type Board {
   pub readonly statuses: Statuses,
   pub readonly scene: Scene,
-  pub readonly max_kills: Size,
+  pub readonly kills_left: Size,
   pub readonly long_waits_left: Size,
   pub readonly give_up_code: u8?,
   // Where each copy has been since another last changed anything.
@@ -99,8 +99,7 @@ pub spec fn Board.killed(self) -> Int { @statuses.count(status => status is :kil
 
 // Whether the rules are the same as before, and every copy but `who`, if any, stands where it did.
 pub spec fn Board.has_moved_only(self, who: CopyId?, before: Board) -> Bool {
-  @max_kills == before.max_kills
-    and @give_up_code == before.give_up_code
+  @give_up_code == before.give_up_code
     and @statuses.size == before.statuses.size
     and every other in 0..@statuses.size {
       (who is some(mover) and other == mover)
@@ -110,7 +109,7 @@ pub spec fn Board.has_moved_only(self, who: CopyId?, before: Board) -> Bool {
 
 // Only the copies in `cast` take part.
 pub fn Board.new(exercise: Exercise, cast: [CopyId], take scene: Scene) -> Board {
-  claim result.max_kills == exercise.max_kills and result.give_up_code == exercise.give_up_code
+  claim result.kills_left == exercise.max_kills and result.give_up_code == exercise.give_up_code
   claim result.long_waits_left == exercise.max_long_waits
   claim result.statuses.size == exercise.copies and identical(result.scene, scene)
   claim every who, status in result.statuses {
@@ -125,7 +124,7 @@ pub fn Board.new(exercise: Exercise, cast: [CopyId], take scene: Scene) -> Board
   Board {
     statuses,
     scene,
-    max_kills: exercise.max_kills,
+    kills_left: exercise.max_kills,
     long_waits_left: exercise.max_long_waits,
     give_up_code: exercise.give_up_code,
   }
@@ -145,8 +144,7 @@ fn Status.priority(self) -> Int {
 pub fn Board.allows(self, step: Step) -> Bool {
   // A copy is killed only at a checkpoint, and only while the exercise has kills left.
   claim if result and step.action is :kill {
-    @statuses[step.who] is :paused(_) | :waiting(:circling(_), _)
-      and @statuses.count(status => status is :killed) < @max_kills
+    @statuses[step.who] is :paused(_) | :waiting(:circling(_), _) and @kills_left > 0
   }
 
   // A long wait is for a copy that has been set aside, while another is paused.
@@ -164,8 +162,7 @@ pub fn Board.allows(self, step: Step) -> Bool {
   own = @statuses.get(step.who) else return false
   match step.action {
     :go => own.priority() > 0 and @statuses.all(status => status.priority() <= own.priority())
-    :kill => own is :paused(_) | :waiting(:circling(_), :due | :last_chance)
-      and @statuses.count(status => status is :killed) < @max_kills
+    :kill => own is :paused(_) | :waiting(:circling(_), :due | :last_chance) and @kills_left > 0
     :long_wait => own is :waiting(_, :last_chance | :spent)
       and @long_waits_left > 0
       and @statuses.any(status => status is :paused(_))
@@ -239,11 +236,9 @@ pub fn Board.retry_checkpoints(self) -> Set<(CopyId, Text)> {
   found
 }
 
-// Records that the waiting copies have all been let go at once, and so may be anywhere.
-pub fn Board.set_loose(edit self) {
-  for edit status in @statuses {
-    if status is :waiting(_, _) { status = :waiting(:silent, :spent) }
-  }
+// Records that a copy isn't where it was last heard of, though it hasn't had a turn.
+pub fn Board.set_loose(edit self, who: CopyId, retry: Retry) {
+  @statuses[who] = :waiting(:silent, retry)
 }
 
 // Records a turn, or one of the reports in a long wait, and the scene that it left.
@@ -325,8 +320,15 @@ pub fn Board.record_kill(edit self, who: CopyId, scene: Scene) {
   claim @statuses[who] is :killed and identical(@scene, scene)
   claim @has_moved_only(who, old self)
 
+  @kills_left -= 1
   @count_turn(who)
   @end_turn(who, :killed, scene, has_ended: true, is_last_chance: false)
+}
+
+// The copy had ended by itself. The kill is used up even so.
+pub fn Board.record_missed_kill(edit self, who: CopyId, ending: Report, scene: Scene) {
+  @kills_left -= 1
+  @record(who, ending, scene)
 }
 
 // Has no effect on a copy that isn't waiting.

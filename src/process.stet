@@ -104,15 +104,21 @@ pub fn Running.start(words: [Text], folder: Path, who: CopyId) -> Running {
 pub fn Running.resume(edit self) {
   if @is_frozen and @ending is none { @signal_all(:cont) }
   @is_frozen = false
-  if not @is_at_checkpoint { return }
-
-  @listen()
+  if not @is_at_checkpoint or @has_dropped_out() { return }
   if @ending is not none or not @heard.is_empty() {
     fail Trouble { message: "{@name} went past a checkpoint without waiting for permission" }
   }
 
   :sent = Net.write(@permissions.writer, "\n") else fail interrupted()
   @is_at_checkpoint = false
+}
+
+// See `Stage.has_dropped_out`. A copy that exits with 0 has most likely not waited at all.
+pub fn Running.has_dropped_out(edit self) -> Bool {
+  @listen()
+  if @ending is none | some(:exited(0)) or not @heard.is_empty() { return false }
+  @is_at_checkpoint = false
+  true
 }
 
 // See `Stage.advance`.

@@ -238,6 +238,12 @@ pub Toy is Stage {
     if @wanted(who) is some(lock) { :blocked(lock) } else { :silent }
   }
 
+  fn has_dropped_out(edit self, who: CopyId) -> Bool {
+    some(report) = @processes[who].unreported else return false
+    @processes[who].standing = :ended(report)
+    true
+  }
+
   fn kill(edit self, who: CopyId) {
     expect @processes[who].standing is :held and @has_stopped_all_but(who)
     @processes[who].standing = :ended(:signaled(9))

@@ -65,6 +65,19 @@ pub trait Stage {
       every other: CopyId { @standing(other).follows((old self).standing(other)) }
     }
 
+  // Whether a held copy has died of a signal or exited with a code other than 0, as when its own
+  // alarm rings. Its next `advance` reports that.
+  has_dropped_out(edit self, who: CopyId) -> Bool fails Trouble | io.Error
+    proved require @standing(who) is :held
+    claim if succeeds {
+      if result { @standing(who) is :ended(_) } else { @standing(who) is :held }
+    }
+    claim if succeeds {
+      every other: CopyId {
+        other == who or @standing(other) == (old self).standing(other)
+      }
+    }
+
   kill(edit self, who: CopyId) fails Trouble | io.Error
     proved require @standing(who) is :held
     claim if succeeds { @standing(who) is :ended(_) }
@@ -159,10 +172,15 @@ spec fn finishes_in(turns: [Turn]) -> Int { turns.count(turn => turn.status is :
 
 spec fn kills_in(turns: [Turn]) -> Int { turns.count(turn => turn.step.action is :kill) }
 
+// A kill misses a copy that has already ended.
+spec fn victims_in(turns: [Turn]) -> Int {
+  turns.count(turn => turn.step.action is :kill and turn.status is :killed)
+}
+
 spec fn long_waits_in(turns: [Turn]) -> Int { turns.count(turn => turn.step.action is :long_wait) }
 
 spec fn is_killed_in(turns: [Turn], who: CopyId) -> Bool {
-  turns.any(turn => turn.step.who == who and turn.step.action is :kill)
+  turns.any(turn => turn.step.who == who and turn.step.action is :kill and turn.status is :killed)
 }
 
 spec fn scene_after(opening: Scene, turns: [Turn]) -> Scene {
@@ -223,7 +241,7 @@ pub fn play(edit stage: any Stage, exercise: Exercise, plan: Plan) -> Run {
   claim if succeeds and result.outcome is :kept {
     scene = scene_after(result.opening, result.turns)
     every promise in exercise.promises {
-      is_met(promise, scene, finishes_in(result.turns), kills_in(result.turns))
+      is_met(promise, scene, finishes_in(result.turns), victims_in(result.turns))
     }
   }
 
@@ -238,11 +256,12 @@ pub fn play(edit stage: any Stage, exercise: Exercise, plan: Plan) -> Run {
   var outcome: Outcome = :out_of_turns
   loop {
     invariant agree(stage, state)
-    invariant state.max_kills == exercise.max_kills and state.give_up_code == exercise.give_up_code
+    invariant state.give_up_code == exercise.give_up_code
     invariant state.statuses.size == exercise.copies
     invariant identical(state.scene, scene_after(opening, turns))
     invariant state.finished() == finishes_in(turns)
-    invariant state.killed() == kills_in(turns) <= exercise.max_kills
+    invariant state.killed() == victims_in(turns)
+    invariant kills_in(turns) + state.kills_left == exercise.max_kills
     invariant long_waits_in(turns) + state.long_waits_left == exercise.max_long_waits
     invariant every who, status in state.statuses {
       if status is :absent { not plan.cast.has(who) }
@@ -250,6 +269,13 @@ pub fn play(edit stage: any Stage, exercise: Exercise, plan: Plan) -> Run {
 
     invariant every who, status in state.statuses {
       if status is :killed { is_killed_in(turns, who) }
+    }
+
+    if judge.after_turn(exercise.promises, state.statuses) is some(:not_alone(_)) {
+      notice_dropouts(edit stage, edit state) catch e {
+        stage.abandon()
+        fail e
+      }
     }
 
     if judge.after_turn(exercise.promises, state.statuses) is some(failure) {
@@ -308,13 +334,20 @@ fn take_turn(
 
   claim if succeeds {
     state.statuses[step.who] is not :absent
-      and (state.statuses[step.who] is :killed) == (step.action is :kill)
+      and (step.action is :kill or state.statuses[step.who] is not :killed)
   }
 
   claim if succeeds {
     state.finished()
         == (old state).finished() + (if state.statuses[step.who] is :finished { 1 } else { 0 })
-      and state.killed() == (old state).killed() + (if step.action is :kill { 1 } else { 0 })
+      and state.killed()
+        == (old state).killed() + (if state.statuses[step.who] is :killed { 1 } else { 0 })
+  }
+
+  // A kill leaves its copy dead, and is used up even if the copy had ended by itself.
+  claim if succeeds and step.action is :kill { stage.standing(step.who) is :ended(_) }
+  claim if succeeds {
+    state.kills_left == old state.kills_left - (if step.action is :kill { 1 } else { 0 })
   }
 
   claim if succeeds {
@@ -343,7 +376,10 @@ fn take_turn(
       if report is :blocked(_) | :silent { stage.freeze(who) }
       state.record(who, report, stage.look())
     }
-    :kill => {
+    :kill => if stage.has_dropped_out(who) {
+      report = stage.advance(who, 0s, [])
+      state.record_missed_kill(who, report, stage.look())
+    } else {
       stage.kill(who)
       state.record_kill(who, stage.look())
     }
@@ -445,6 +481,15 @@ fn give_last_chance(
   state.set_retry(who, :spent)
 }
 
+// A copy that has ended at its checkpoint isn't there any more, and may have let another in.
+fn notice_dropouts(edit stage: any Stage, edit state: Board) {
+  for who in 0..state.statuses.size {
+    if state.statuses[who].checkpoint() is not none and stage.has_dropped_out(who) {
+      state.set_loose(who, :due)
+    }
+  }
+}
+
 // Makes sure that the copies get nowhere, now that each has had its last chance. Any that does go
 // on is due a turn.
 fn confirm_standstill(edit stage: any Stage, edit state: Board, timeout: Duration) {
@@ -464,8 +509,10 @@ fn run_together(edit stage: any Stage, edit state: Board, timeout: Duration) {
   left = state.waiters()
   length = left.map(who => state.last_chance_length(who, timeout)).max() else timeout
   var retries = state.retry_checkpoints()
-  state.set_loose()
-  for who in left { stage.release(who) }
+  for who in left {
+    stage.release(who)
+    state.set_loose(who, :spent)
+  }
 
   var deadline = Clock.monotonic() + length
   loop {
