@@ -2,12 +2,24 @@
 import ./exercise { Exercise }
 import ./schedule { Step }
 import ./trial { Plan, Run }
-import ./trials { Reproduced }
+import ./trials { Reproduced, Trials }
 
 // Tries at most as many simpler schedules as the search may.
 pub fn shorten(found: Reproduced, exercise: Exercise) -> Reproduced {
   claim if succeeds {
     result.run.turns.size <= found.run.turns.size and result.failure.is_like(found.failure)
+  }
+
+  // A copy is left out only if the steps that are shown failed alike with it there, in a full run.
+  claim if succeeds and result.run.cast != found.run.cast {
+    any Trials.run(plan) returned answer {
+      not plan.is_draft
+        and plan.cast == found.run.cast
+        and plan.steps == result.run.turns.map(turn => turn.step)
+        and answer is :ran(run)
+        and run.outcome is :broken(failure)
+        and failure.is_like(found.failure)
+    }
   }
 
   var best = copy found.run, tried = Set<Plan>()

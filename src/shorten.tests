@@ -1,5 +1,4 @@
 import ./toy { Op, ToyTrials, counting, increment }
-import ./trials { Trials }
 
 const three = Exercise { ..counting, copies: 3, max_kills: 1 }
 
@@ -28,6 +27,13 @@ test "a needless copy and needless switches go" {
 test "a kill comes as early as it can" {
   program = [Op.mkdir(false)] + padded + [Op.rmdir]
   expect shortened(ToyTrials { program, exercise: three }, "A B A C A kill-A") == "A kill-A B B"
+}
+
+test "a slow copy that the others wait for stays, and a needless one still goes" {
+  exercise = Exercise { ..three, timeout: 1m }
+  program: List<Op> = [:checkpoint_of(0, "start"), :sleep_of(0, 1s * each(0, 20, 50)), :follow(0)]
+  expect shortened(ToyTrials { program: program + [Op.read, Op.write], exercise }, "A B C kill-A")
+    == "A kill-A B B B"
 }
 
 // Copy A would crash without B too, but with code 1.
