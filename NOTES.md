@@ -27,6 +27,8 @@
 14. My copy is never called stuck just because the examiner is holding back the copy that it waits for.
 15. If none of my copies ends, reaches a checkpoint, or changes a file or a lock, I get a verdict, however
     they wait.
+16. A story leaves a copy out only if its steps also fail that way with that copy there, given the
+    exercise's full `timeout`. This is about shortening: `--replay` runs the copies that I name.
 
 ## Other rules
 - A program that doesn't act the same each time can pass. If that made a planned step impossible, the
@@ -74,8 +76,9 @@
   exceptions are one crash.
 - A failing report's count leaves out the runs that repeated and shortened the failure.
 - Shortening tries at most `schedules` simpler schedules. It may leave out copies if the same steps
-  also fail that way with all of them, and the exercise has no `check`. If the short schedule doesn't
-  fail again, the long one is shown.
+  also fail that way with all of them, and the exercise has no `check`. If a copy that it left out turns
+  out to be needed, it starts again, and may try as many more. If the short schedule doesn't fail again,
+  the long one is shown.
 - `--replay` runs only the copies that it names, unless the exercise has a `check`. It passes over steps
   that aren't possible, and finishes the run by itself. It repeats a failure, but doesn't shorten it,
   and doesn't look for missing checkpoints. Its pass has no line that counts long waits.

@@ -4,7 +4,6 @@ import ./schedule { Step }
 import ./trial { Plan, Run }
 import ./trials { Reproduced, Trials }
 
-// Tries at most as many simpler schedules as the search may.
 pub fn shorten(found: Reproduced, exercise: Exercise) -> Reproduced {
   claim if succeeds {
     result.run.turns.size <= found.run.turns.size and result.failure.is_like(found.failure)
@@ -22,6 +21,17 @@ pub fn shorten(found: Reproduced, exercise: Exercise) -> Reproduced {
     }
   }
 
+  // Drafts nearly always show which copies are needless, but may take a slow one for stuck.
+  for is_hasty in [true, false] {
+    simpler = simplify(found, exercise, is_hasty)
+    if fails_with_everyone(simpler.run, found, is_draft: false) { return simpler }
+  }
+
+  found
+}
+
+// Tries at most as many simpler schedules as the search may.
+fn simplify(found: Reproduced, exercise: Exercise, is_hasty: Bool) -> Reproduced {
   var best = copy found.run, tried = Set<Plan>()
   while tried.size < exercise.max_schedules {
     plans = simpler_plans(best.plan(), exercise.holds_for_fewer_copies())
@@ -29,14 +39,17 @@ pub fn shorten(found: Reproduced, exercise: Exercise) -> Reproduced {
     tried.add(plan)
     run = trials.fresh(Plan { ..copy plan, is_draft: true })
     if not fails_like(run, found) or effort(run) >= effort(best) { continue }
-
-    // A copy may fail just for want of one that was left out.
-    with_everyone = Plan { ..run.plan(), cast: copy found.run.cast, is_draft: true }
-    if run.cast == found.run.cast or fails_like(trials.fresh(with_everyone), found) { best = run }
+    if fails_with_everyone(run, found, is_draft: is_hasty) { best = run }
   }
 
   if best.plan() == found.run.plan() { return found }
   trials.reproduce(best) else found
+}
+
+// A run may fail just for want of a copy that was left out.
+fn fails_with_everyone(run: Run, found: Reproduced, is_draft: Bool) -> Bool {
+  if run.cast == found.run.cast { return true }
+  fails_like(trials.fresh(Plan { ..run.plan(), cast: copy found.run.cast, is_draft }), found)
 }
 
 fn fails_like(run: Run, found: Reproduced) -> Bool {
