@@ -86,6 +86,10 @@ fn open_up(path: Path) {
 // The deadline is set inside the scratch folder's life, so that it doesn't cut its removal short.
 // Any read may have been interrupted once it has passed, so nothing that comes later is believed.
 fn Setup.play_in_time(self, folder: Path, plan: Plan) -> Run {
+  claim if fails OutOfTime(_) {
+    any Clock.monotonic() returned now { now >= @deadline }
+  }
+
   if @is_late() { fail OutOfTime {} }
   run = tasks.limit_waits(@deadline - Clock.monotonic(), () => @play_in(folder, plan)) catch e {
     if @is_late() { fail OutOfTime {} }
@@ -136,7 +140,7 @@ Bench is Stage {
 
   fn peek(edit self, who: CopyId) -> Report { @started(who).peek() }
 
-  fn has_dropped_out(edit self, who: CopyId) -> Bool { @started(who).has_dropped_out() }
+  fn dropout(edit self, who: CopyId) -> Report? { @started(who).dropout() }
 
   fn kill(edit self, who: CopyId) { @started(who).kill() }
 

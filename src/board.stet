@@ -107,6 +107,22 @@ pub spec fn Board.has_moved_only(self, who: CopyId?, before: Board) -> Bool {
     }
 }
 
+// Whether all is as before, except that some copies that were under way may have been set loose.
+pub spec fn Board.has_only_loosened(self, before: Board) -> Bool {
+  @give_up_code == before.give_up_code
+    and @kills_left == before.kills_left
+    and @long_waits_left == before.long_waits_left
+    and identical(@scene, before.scene)
+    and @finished() == before.finished()
+    and @killed() == before.killed()
+    and @statuses.size == before.statuses.size
+    and every who in 0..@statuses.size {
+      @statuses[who].place() == before.statuses[who].place()
+        or (@statuses[who] is :waiting(:silent, _)
+          and before.statuses[who] is :paused(_) | :waiting(_, _))
+    }
+}
+
 // Only the copies in `cast` take part.
 pub fn Board.new(exercise: Exercise, cast: [CopyId], take scene: Scene) -> Board {
   claim result.kills_left == exercise.max_kills and result.give_up_code == exercise.give_up_code
@@ -210,18 +226,12 @@ pub fn Board.are_all_waiting(self) -> Bool {
     and not @statuses.any(status => status is :paused(_) | :waiting(_, :due))
 }
 
-pub fn Board.waiters(self) -> List<CopyId> {
-  var found = List<CopyId>()
-  for who, status in @statuses {
-    if status is :waiting(_, _) { found.push(who) }
-  }
-
-  found
-}
-
 // Whether a waiting copy is held at a checkpoint, though another may be waiting for it.
 pub fn Board.holds_one_back(self) -> Bool {
-  @waiters().size > 1 and @statuses.any(status => status is :waiting(:circling(_), _))
+  any held in 0..@statuses.size {
+    @statuses[held] is :waiting(:circling(_), _)
+      and any other in 0..@statuses.size { other != held and @statuses[other] is :waiting(_, _) }
+  }
 }
 
 // The checkpoints in the loop of each copy that's going in circles.
@@ -318,7 +328,7 @@ pub fn Board.last_chance_length(self, who: CopyId, timeout: Duration) -> Duratio
 
 pub fn Board.record_kill(edit self, who: CopyId, scene: Scene) {
   claim @statuses[who] is :killed and identical(@scene, scene)
-  claim @has_moved_only(who, old self)
+  claim @has_moved_only(who, old self) and @kills_left == old @kills_left - 1
 
   @kills_left -= 1
   @count_turn(who)

@@ -104,7 +104,7 @@ pub fn Running.start(words: [Text], folder: Path, who: CopyId) -> Running {
 pub fn Running.resume(edit self) {
   if @is_frozen and @ending is none { @signal_all(:cont) }
   @is_frozen = false
-  if not @is_at_checkpoint or @has_dropped_out() { return }
+  if not @is_at_checkpoint or @dropout() is not none { return }
   if @ending is not none or not @heard.is_empty() {
     fail Trouble { message: "{@name} went past a checkpoint without waiting for permission" }
   }
@@ -113,12 +113,16 @@ pub fn Running.resume(edit self) {
   @is_at_checkpoint = false
 }
 
-// See `Stage.has_dropped_out`. A copy that exits with 0 has most likely not waited at all.
-pub fn Running.has_dropped_out(edit self) -> Bool {
+// See `Stage.dropout`. A copy that exits with 0 has most likely not waited at all.
+pub fn Running.dropout(edit self) -> Report? {
   @listen()
-  if @ending is none | some(:exited(0)) or not @heard.is_empty() { return false }
+  ending = try @ending
+  if ending is not :exited(_) | :signaled(_) or ending is :exited(0) or not @heard.is_empty() {
+    return none
+  }
+
   @is_at_checkpoint = false
-  true
+  ending
 }
 
 // See `Stage.advance`.

@@ -2,12 +2,14 @@
 import ./exercise { Exercise }
 import ./schedule { Step }
 import ./trial { Plan, Run }
-import ./trials { Reproduced, Trials }
+import ./trials { OutOfTime, Reproduced, Trials }
 
 pub fn shorten(found: Reproduced, exercise: Exercise) -> Reproduced {
   claim if succeeds {
     result.run.turns.size <= found.run.turns.size and result.failure.is_like(found.failure)
   }
+
+  claim (fails OutOfTime) == (Trials.run returned :out_of_time)
 
   // A copy is left out only if the steps that are shown failed alike with it there, in a full run.
   claim if succeeds and result.run.cast != found.run.cast {

@@ -238,10 +238,10 @@ pub Toy is Stage {
     if @wanted(who) is some(lock) { :blocked(lock) } else { :silent }
   }
 
-  fn has_dropped_out(edit self, who: CopyId) -> Bool {
-    some(report) = @processes[who].unreported else return false
-    @processes[who].standing = :ended(report)
-    true
+  fn dropout(edit self, who: CopyId) -> Report? {
+    ending = try @processes[who].unreported
+    @processes[who].standing = :ended(ending)
+    ending
   }
 
   fn kill(edit self, who: CopyId) {

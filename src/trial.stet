@@ -65,12 +65,15 @@ pub trait Stage {
       every other: CopyId { @standing(other).follows((old self).standing(other)) }
     }
 
-  // Whether a held copy has died of a signal or exited with a code other than 0, as when its own
-  // alarm rings. Its next `advance` reports that.
-  has_dropped_out(edit self, who: CopyId) -> Bool fails Trouble | io.Error
+  // A held copy's ending, if it has died of a signal or exited with a code other than 0, as when
+  // its own alarm rings. Its next `advance` still reports that.
+  dropout(edit self, who: CopyId) -> Report? fails Trouble | io.Error
     proved require @standing(who) is :held
     claim if succeeds {
-      if result { @standing(who) is :ended(_) } else { @standing(who) is :held }
+      match result {
+        some(ending) => ending is :exited(_) | :signaled(_) and @standing(who) == :ended(ending)
+        none => @standing(who) is :held
+      }
     }
     claim if succeeds {
       every other: CopyId {
@@ -147,6 +150,10 @@ spec fn agree(stage: any Stage, state: Board) -> Bool {
         and state.statuses[who].tells(report, state.give_up_code)
     }
   }
+}
+
+spec fn holds_nobody(state: Board) -> Bool {
+  every status in state.statuses { status is not :paused(_) | :waiting(:circling(_), _) }
 }
 
 // Whether a promise about the end holds of the folder, after so many copies finished or were
@@ -290,6 +297,7 @@ pub fn play(edit stage: any Stage, exercise: Exercise, plan: Plan) -> Run {
       }
     }
 
+    prove judge.are_alone(exercise.promises, state.statuses)
     choices = state.choices()
     if choices.is_empty() {
       outcome = final_outcome(stage, exercise.promises, state)
@@ -328,6 +336,7 @@ fn take_turn(
   timeout: Duration,
 ) {
   proved require state.allows(step) and agree(stage, state)
+  proved require judge.are_alone(exercise.promises, state.statuses)
   claim if succeeds {
     agree(stage, state) and state.has_moved_only(step.who, old state)
   }
@@ -376,9 +385,8 @@ fn take_turn(
       if report is :blocked(_) | :silent { stage.freeze(who) }
       state.record(who, report, stage.look())
     }
-    :kill => if stage.has_dropped_out(who) {
-      report = stage.advance(who, 0s, [])
-      state.record_missed_kill(who, report, stage.look())
+    :kill => if stage.dropout(who) is some(ending) {
+      state.record_missed_kill(who, ending, stage.look())
     } else {
       stage.kill(who)
       state.record_kill(who, stage.look())
@@ -393,6 +401,7 @@ fn take_turn(
 // somewhere else each time, and the run wouldn't repeat.
 fn give_long_wait(edit stage: any Stage, edit state: Board, who: CopyId, exercise: Exercise) {
   proved require agree(stage, state) and state.long_waits_left > 0
+  proved require judge.are_alone(exercise.promises, state.statuses)
   claim if succeeds { agree(stage, state) and state.has_moved_only(who, old state) }
   claim if succeeds { state.statuses[who] is not :absent | :killed }
   claim if succeeds { state.long_waits_left == old state.long_waits_left - 1 }
@@ -413,6 +422,7 @@ fn give_long_wait(edit stage: any Stage, edit state: Board, who: CopyId, exercis
   var cutoff = deadline
   loop {
     invariant agree(stage, state) and state.has_moved_only(who, old state)
+    invariant judge.are_alone(exercise.promises, state.statuses)
     invariant every other: CopyId {
       other == who or stage.standing(other).follows((old stage).standing(other))
     }
@@ -483,8 +493,13 @@ fn give_last_chance(
 
 // A copy that has ended at its checkpoint isn't there any more, and may have let another in.
 fn notice_dropouts(edit stage: any Stage, edit state: Board) {
+  proved require agree(stage, state)
+  claim if succeeds { agree(stage, state) and state.has_only_loosened(old state) }
+
   for who in 0..state.statuses.size {
-    if state.statuses[who].checkpoint() is not none and stage.has_dropped_out(who) {
+    invariant agree(stage, state) and state.has_only_loosened(old state)
+
+    if state.statuses[who].checkpoint() is not none and stage.dropout(who) is not none {
       state.set_loose(who, :due)
     }
   }
@@ -493,6 +508,11 @@ fn notice_dropouts(edit stage: any Stage, edit state: Board) {
 // Makes sure that the copies get nowhere, now that each has had its last chance. Any that does go
 // on is due a turn.
 fn confirm_standstill(edit stage: any Stage, edit state: Board, timeout: Duration) {
+  proved require agree(stage, state)
+  claim if succeeds { agree(stage, state) and state.has_only_loosened(old state) }
+  claim if succeeds { state.has_moved_only(none, old state) or holds_nobody(state) }
+  claim if succeeds and state.choices().is_empty() { not state.holds_one_back() }
+
   has_one_stirred = notice_late_movers(edit stage, edit state)
   if state.choices().is_empty() and (has_one_stirred or state.holds_one_back()) {
     run_together(edit stage, edit state, timeout)
@@ -506,19 +526,32 @@ fn confirm_standstill(edit stage: any Stage, edit state: Board, timeout: Duratio
 // The checkpoints of a retry loop are passed at once. Locks and files may change hands at every
 // lap, so a change counts as going on only if as long again doesn't undo it.
 fn run_together(edit stage: any Stage, edit state: Board, timeout: Duration) {
-  left = state.waiters()
-  length = left.map(who => state.last_chance_length(who, timeout)).max() else timeout
-  var retries = state.retry_checkpoints()
-  for who in left {
+  proved require agree(stage, state) and not state.statuses.any(status => status is :paused(_))
+  claim if succeeds {
+    agree(stage, state) and state.has_only_loosened(old state) and holds_nobody(state)
+  }
+
+  var retries = state.retry_checkpoints(), length = timeout
+  for who in 0..state.statuses.size {
+    invariant agree(stage, state) and state.has_only_loosened(old state)
+    invariant every earlier in 0..who { state.statuses[earlier] is not :waiting(:circling(_), _) }
+
+    if state.statuses[who] is not :waiting(_, _) { continue }
     stage.release(who)
     state.set_loose(who, :spent)
+    length = max(length, state.last_chance_length(who, timeout))
   }
 
   var deadline = Clock.monotonic() + length
   loop {
+    invariant agree(stage, state) and state.has_only_loosened(old state) and holds_nobody(state)
+
     now = Clock.monotonic()
     is_as_before = now >= deadline and stage.look() == state.scene
-    for who in left {
+    for who in 0..state.statuses.size {
+      invariant agree(stage, state) and state.has_only_loosened(old state) and holds_nobody(state)
+
+      if state.statuses[who] is not :waiting(_, _) { continue }
       match stage.peek(who) {
         :blocked(_) | :silent => {}
         :checkpoint(name) if retries.any(((_, known)) => known == name) => {
@@ -539,7 +572,11 @@ fn run_together(edit stage: any Stage, edit state: Board, timeout: Duration) {
     stage.await_news()
   }
 
-  for who in left { state.set_retry(who, :due) }
+  for who in 0..state.statuses.size {
+    invariant agree(stage, state) and state.has_only_loosened(old state) and holds_nobody(state)
+
+    state.set_retry(who, :due)
+  }
 }
 
 // A copy may have moved during another's last chance, and now be paused with the lock in its hands.
