@@ -48,7 +48,7 @@
   watched. A copy's first arrival at one of those starts the `timeout` again. After long waits, they get the
   longest of their last chances in place of `timeout`.
 - They go on if one ends or reaches any other checkpoint, and it then has the next turn. They also go on
-  if the files or the locks differ when the `timeout` is up, and don't change back within another.
+  if a file or a lock differs when the `timeout` is up, and doesn't change back within another.
 - In a long wait, a lap ends at the first checkpoint at which the copy stood in that wait. No lap begins
   after `timeout`. One that's under way then may last `patience` in all, or `timeout` if that's less.
   After that the copy is stopped where it is.

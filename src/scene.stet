@@ -16,3 +16,18 @@ pub type Contents =
 pub data Lock { holder: CopyId, inode: Int, name: Text?, is_shared: Bool = false, range: Text = "" }
 
 pub fn Scene.locks_on(self, inode: Int) -> List<Lock> { @locks.filter(lock => lock.inode == inode) }
+
+pub type Part = file(name: Text) | lock(Lock)
+
+pub fn Scene.differences(self, other: Scene) -> Set<Part> {
+  var parts = Set<Part>()
+  for name in @files.keys() + other.files.keys() {
+    if @files.get(name) != other.files.get(name) { parts.add(:file(name)) }
+  }
+
+  for lock in @locks + other.locks {
+    if @locks.has(lock) != other.locks.has(lock) { parts.add(:lock(lock)) }
+  }
+
+  parts
+}

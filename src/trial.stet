@@ -3,7 +3,7 @@ import io
 import ./board { Board, Report, Status }
 import ./exercise { Exercise, Promise }
 import ./judge { Failure, Tally }
-import ./scene { Scene }
+import ./scene { Part, Scene }
 import ./schedule { CopyId, Step }
 
 // The examiner itself can't go on. This says nothing of the student's locking.
@@ -542,12 +542,17 @@ fn run_together(edit stage: any Stage, edit state: Board, timeout: Duration) {
     length = max(length, state.last_chance_length(who, timeout))
   }
 
-  var deadline = Clock.monotonic() + length
+  // `lasting` is what has differed at every look since the deadline.
+  var deadline = Clock.monotonic() + length, lasting: Set<Part>? = none
   loop {
     invariant agree(stage, state) and state.has_only_loosened(old state) and holds_nobody(state)
 
     now = Clock.monotonic()
-    is_as_before = now >= deadline and stage.look() == state.scene
+    if now >= deadline {
+      changes = stage.look().differences(state.scene)
+      lasting = changes.intersection(lasting else changes)
+    }
+
     for who in 0..state.statuses.size {
       invariant agree(stage, state) and state.has_only_loosened(old state) and holds_nobody(state)
 
@@ -556,7 +561,11 @@ fn run_together(edit stage: any Stage, edit state: Board, timeout: Duration) {
         :blocked(_) | :silent => {}
         :checkpoint(name) if retries.any(((_, known)) => known == name) => {
           // A copy that has only just joined the others' loop gets as long in it as they did.
-          if retries.add((who, name)) { deadline = Clock.monotonic() + length }
+          if retries.add((who, name)) {
+            deadline = Clock.monotonic() + length
+            lasting = none
+          }
+
           _ = stage.advance(who, 0s, [])
           stage.release(who)
         }
@@ -567,7 +576,7 @@ fn run_together(edit stage: any Stage, edit state: Board, timeout: Duration) {
       }
     }
 
-    if is_as_before and now >= deadline { return }
+    if lasting is some(changes) and changes.is_empty() { return }
     if now >= deadline + length { break }
     stage.await_news()
   }

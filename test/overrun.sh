@@ -25,6 +25,11 @@ exercise 'copies 4' 'patience 100ms' 'timeout 1s' 'promise gone lock'
 echo "setsid $heart & $heart" | student waiting
 stops_at 3000 waiting
 
+# So they do after those, if they retry at a checkpoint.
+exercise 'timeout 1s' 'promise gone lock'
+echo "$heart & while :; do checkpoint busy; sleep 0.01; done" | student retrying
+stops_at 2500 retrying
+
 # A helper runs on while the examiner reads the folder, or keeps filling it.
 exercise 'patience 60s' 'promise gone lock'
 laps='while :; do i=$((i + 1)); checkpoint $i; done'

@@ -54,11 +54,17 @@ To run it yourself, add: --replay "A B B A A B"
 END
 
 # Copies that get nowhere are stuck, though a guard changes hands or files come and go meanwhile.
-limits 'copies 4' 'kills 1' 'timeout 300ms'
+limits 'copies 4' 'kills 1' 'timeout 500ms'
 examine 1 --replay 'A A kill-A B C D' exercise guarded
 says 'FAILED: stuck'
 counter linking 'while :; do mine=$(mktemp -p .); ln $mine lock && break; rm $mine; checkpoint busy; done' 'rm lock'
 examine 1 --replay 'A kill-A B C D' exercise linking
+says 'FAILED: stuck'
+
+# So they are if there's never a moment at which all those files are gone.
+limits 'copies 8' 'kills 1' 'timeout 500ms' 'turns 30'
+sed -i 's/rm $mine/sleep 0.05; &/' linking
+examine 1 --replay 'A kill-A B C D E F G H' exercise linking
 says 'FAILED: stuck'
 
 # B gets the guard once A is let go, and then keeps it for longer than the timeout.
