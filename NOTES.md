@@ -1,10 +1,5 @@
 # Notes
 
-## Open questions
-- The time limit may come after a schedule has failed, but before it has failed again. Rules 1 and 3 then
-  allow neither FAILED nor PASSED. So the report is `UNSURE: tried N schedules.` and the limit's line, where
-  N counts that schedule. Should it also say that a failure was seen once?
-
 ## Rules that must always hold
 1. I'm told that my program failed only after that same schedule has failed again in a fresh folder.
 2. My copy is never called deadlocked while it waits for a lock that a paused copy holds.
@@ -39,8 +34,9 @@
   can move. So a program that's slower than `patience` is tried in fewer orders.
 - Copies that have had a last chance run on during the others' last chances, and may race for a lock
   that's freed then. They're stopped again before any other turn.
-- A copy that times out and begins another wait for a lock, in the second half of its last chance or later,
-  counts as silent. So copies that keep retrying are stuck, and not deadlocked.
+- A copy that leaves one wait for a lock, and begins another in the second half of the same turn or later,
+  counts as silent, unless it's an ordinary turn and another copy has that lock. So copies that keep timing
+  out and retrying are stuck, and not deadlocked.
 - If a copy has begun or left a wait for a lock since its last chance, the copies run together too, as when
   one is held at a checkpoint. If none goes on, they're stuck.
 - When copies run together after their last chances, that's no turn, and the story doesn't show it. They
@@ -58,6 +54,8 @@
 - A search that the time limit cuts short after N schedules reports what `--schedules N` would, so it
   still tells of running out of turns, a failure that didn't repeat, missing checkpoints, or a program
   that didn't always act the same. Only the line "There are more" is left out.
+- If the time limit comes before a failure has been run again, the report is `UNSURE: tried N schedules.`
+  and the limit's line. N counts that schedule, and nothing is said of the failure.
 - If the time limit comes while a failure is being shortened, the long one is shown.
 - At the time limit, copies and checks get SIGKILL. The scratch folder is still removed, however long
   that takes, so the examiner itself may end later. A schedule counts if it ended before the limit.

@@ -1,4 +1,5 @@
 # Reviews
+Bugs 1 to 5 have been fixed since. Each review says what the program did at the time.
 
 ## 2027-01-08, at 446a261
 Three bugs, in each of which a right program is blamed. I found no panic, and no PASSED that the documents
@@ -14,7 +15,7 @@ user but root.
 Each exercise below has the lines `file counter 0` and `promise count counter`, and any others that are
 named. Each program begins by loading examples/checkpoint.sh or examples/checkpoint.py.
 
-### Bug 1: a copy is called stuck for waiting on a lock that the examiner's held copy has
+### Bug 1 (fixed): a copy is called stuck for waiting on a lock that the examiner's held copy has
 This is the usual cure for examples/two-locks.sh: if the second lock is taken, let go of the first and retry.
 
 ```sh
@@ -50,7 +51,7 @@ Its story ends with B's `still waits for guard, held by A`, while A is held at "
 `guard` on every lap, but B is stopped then. README.md's advice of a checkpoint in the retry doesn't help.
 With one before the `sleep`, this program still gets FAILED, and the first gets UNSURE for running out.
 
-### Bug 2: a long wait fails a program that waits as long as it takes
+### Bug 2 (fixed): a long wait fails a program that waits as long as it takes
 The exercise has `long-waits 1`.
 
 ```python
@@ -76,7 +77,7 @@ os.rmdir("lock")
 - **Right:** PASSED, as it is without `long-waits`. Rule 10 in NOTES.md says that a long wait never makes
   such a program fail.
 
-### Bug 3: a wait with its own time limit is accused of skipping a checkpoint, and gets no verdict
+### Bug 3 (fixed): a wait with its own time limit is accused of skipping a checkpoint, and gets no verdict
 The exercise has `copies 3`, `kills 1` and `give-up 75`.
 
 ```python
@@ -138,7 +139,7 @@ right. Not tried: ARM64, and any user but root.
 
 The exercises and programs begin as in the first review. They're numbered on from it.
 
-### Bug 4: a plain deadlock got no report in 25 minutes
+### Bug 4 (fixed): a plain deadlock got no report in 25 minutes
 This is examples/two-locks.sh with a wait that times out and tries again.
 
 ```sh
@@ -158,7 +159,7 @@ read -r n < counter; echo $((n + 1)) > counter
   `sleep 0.1` gets, in 29 s. README.md says that each waiting copy gets `timeout` once no other can move,
   and that they're stuck if none goes on. Here none ends, reaches a checkpoint or changes a file.
 
-### Bug 5: the shortened story shows a failure that the exercise can't have, and hides the real one
+### Bug 5 (fixed): the shortened story shows a failure that the exercise can't have, and hides the real one
 The exercise has `kills 1`. A waits for B's work, so it's stuck if B is killed at "preparing".
 
 ```sh
