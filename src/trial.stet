@@ -497,8 +497,6 @@ fn notice_dropouts(edit stage: any Stage, edit state: Board) {
   claim if succeeds { agree(stage, state) and state.has_only_loosened(old state) }
 
   for who in 0..state.statuses.size {
-    invariant agree(stage, state) and state.has_only_loosened(old state)
-
     if state.statuses[who].checkpoint() is not none and stage.dropout(who) is not none {
       state.set_loose(who, :due)
     }
