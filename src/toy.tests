@@ -183,6 +183,14 @@ fn Toy.ring_alarms_of_all_but(edit self, who: CopyId) {
   }
 }
 
+// Whether a copy that isn't having a turn may have moved since it was last looked at.
+fn Toy.runs_unwatched(self, who: CopyId) -> Bool {
+  process = @processes[who]
+  process.is_released
+    or (process.is_left_running and process.wakes_at is not none)
+    or @program.get(process.at) is some(:waver(_))
+}
+
 fn Toy.has_stopped_all_but(self, who: CopyId) -> Bool {
   every other, process in @processes { other == who or not process.is_left_running }
 }
@@ -229,7 +237,7 @@ pub Toy is Stage {
 
   fn peek(edit self, who: CopyId) -> Report {
     if @processes[who].unreported is some(report) { return report }
-    if @processes[who].is_released or @program.get(@processes[who].at) is some(:waver(_)) {
+    if @runs_unwatched(who) {
       report = @run(who, Clock.monotonic())
       if report is not :blocked(_) | :silent { @processes[who].unreported = report }
       return report

@@ -216,6 +216,45 @@ test "but if the other is stale, they're stuck, however often the first changes 
   expect outcome_of(program[..program.size - 2], 0, steps) == :broken(:stuck)
 }
 
+type WaiterCount = Int where 1 <= it <= 6
+type SleepTenths = Int where 1 <= it <= 200
+
+fn play_stale(program: [Op], waiters: Int, is_draft: Bool) -> Run {
+  var machine = Toy(program)
+  exercise = Exercise { ..with_kills, copies: waiters + 1, max_turns: 200 }
+  plan = Plan { cast: exercise.everyone(), steps: schedule.parse("A kill-A", 1), is_draft }
+  play(edit machine, exercise, plan)
+}
+
+// Each lap sleeps after each of its checkpoints. A has the lock before its first.
+test "copies that only sleep and come back to their retries are stuck after one last chance each" (
+  waiters: WaiterCount,
+  checkpoints: CheckpointCount,
+  sleeps: [SleepTenths; 3],
+  is_draft: Bool,
+) {
+  lap = List
+    .filled_by(
+      checkpoints,
+      at => [Op.checkpoint("try {at}"), Op.back_off(100ms * sleeps[at])].list(),
+    )
+    .join([])
+  program = [Op.skip_if_unlocked(lap.size + 1)]
+    + lap
+    + [Op.go_back_if_locked(lap.size), Op.mkdir(false)]
+    + increment
+
+  run = play_stale(program, waiters, is_draft)
+  expect run.outcome == :broken(:stuck)
+
+  // A copy goes on only by reaching a checkpoint for the first time.
+  firsts = run.turns.filter(turn => turn.status is :paused(_))
+  expect Set.of(firsts.map(turn => (turn.step.who, turn.status))).size == firsts.size
+  last_first = run.turns.find_last_where(turn => turn.status is :paused(_)) else panic("A pauses")
+  last_chances = run.turns[last_first..].filter(turn => turn.status is :waiting(_, :spent))
+  expect last_chances.map(turn => turn.step.who).sorted() == List.filled_by(waiters, at => at + 1)
+}
+
 type Seconds = Int where 0 <= it <= 8
 
 test "a copy that gives up at a checkpoint is shown to, and is neither killed nor still inside" (
