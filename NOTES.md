@@ -24,6 +24,8 @@
     they wait.
 16. A story leaves a copy out only if its steps also fail that way with that copy there, given the
     exercise's full `timeout`. This is about shortening: `--replay` runs the copies that I name.
+17. If my copies only sleep and come back to their retry checkpoints with nothing changed, they're stuck
+    after one last chance each, however long they sleep and however many they are.
 
 ## Other rules
 - A program that doesn't act the same each time can pass. If that made a planned step impossible, the
@@ -37,12 +39,15 @@
 - A copy that leaves one wait for a lock, and begins another in the second half of the same turn or later,
   counts as silent, unless it's an ordinary turn and another copy has that lock. So copies that keep timing
   out and retrying are stuck, and not deadlocked.
-- If a copy has begun or left a wait for a lock since its last chance, the copies run together too, as when
-  one is held at a checkpoint. If none goes on, they're stuck.
+- If a copy has begun or left a wait for a lock since its last chance, or has come back to a checkpoint with
+  nothing changed, the copies run together too, as when one is held at a checkpoint. If none goes on,
+  they're stuck.
+- "With nothing changed" is judged after a last chance as it is in a turn. So a copy that has slept through
+  another's ending, or its change to a file or a lock, goes on when it next reaches its checkpoint.
 - When copies run together after their last chances, that's no turn, and the story doesn't show it. They
-  pass at once the checkpoints of any loop that one of them was waiting in, where `promise alone` isn't
-  watched. A copy's first arrival at one of those starts the `timeout` again. After long waits, they get the
-  longest of their last chances in place of `timeout`.
+  pass at once the checkpoints of any loop that one of them was waiting in, and any that one comes back to
+  with nothing changed. `promise alone` isn't watched there. A copy's first arrival at one of those starts
+  the `timeout` again. After long waits, they get the longest of their last chances in place of `timeout`.
 - They go on if one ends or reaches any other checkpoint, and it then has the next turn. They also go on
   if a file or a lock differs when the `timeout` is up, and doesn't change back within another.
 - In a long wait, a lap ends at the first checkpoint at which the copy stood in that wait. No lap begins

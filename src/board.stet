@@ -283,7 +283,7 @@ pub fn Board.record(
   }
 
   status: Status = match report {
-    :checkpoint(checkpoint) if @is_circle(Visit { who, checkpoint, scene }) =>
+    :checkpoint(checkpoint) if @is_circle(who, checkpoint, scene) =>
       :waiting(:circling(checkpoint), :last_chance)
     :checkpoint(checkpoint) => :paused(checkpoint)
     :blocked(inode) => :waiting(:lock(inode), :last_chance)
@@ -348,9 +348,12 @@ pub fn Board.set_retry(edit self, who: CopyId, retry: Retry) {
   if @statuses[who] is :waiting(wait, _) { @statuses[who] = :waiting(wait, retry) }
 }
 
-fn Board.is_circle(self, visit: Visit) -> Bool {
-  earlier_laps = @arrivals.get((visit.who, visit.checkpoint)) else 0
-  earlier_laps >= (@known_laps.get(visit.checkpoint) else 0) and @visits.has(visit)
+// Whether a copy that arrives at this checkpoint, and finds this scene, is back with nothing
+// changed.
+pub fn Board.is_circle(self, who: CopyId, checkpoint: Text, scene: Scene) -> Bool {
+  earlier_laps = @arrivals.get((who, checkpoint)) else 0
+  earlier_laps >= (@known_laps.get(checkpoint) else 0)
+    and @visits.has(Visit { who, checkpoint, scene })
 }
 
 // The copy has left its loop unaided, so the others may go round as often. But after a kill it has

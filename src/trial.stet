@@ -557,8 +557,10 @@ fn run_together(edit stage: any Stage, edit state: Board, timeout: Duration) {
       if state.statuses[who] is not :waiting(_, _) { continue }
       match stage.peek(who) {
         :blocked(_) | :silent => {}
-        :checkpoint(name) if retries.any(((_, known)) => known == name) => {
-          // A copy that has only just joined the others' loop gets as long in it as they did.
+        :checkpoint(name)
+            if retries.any(((_, known)) => known == name)
+              or state.is_circle(who, name, stage.look()) => {
+          // A copy that has only just woken, or joined the others' loop, gets as long as they did.
           if retries.add((who, name)) {
             deadline = Clock.monotonic() + length
             lasting = none
@@ -588,8 +590,8 @@ fn run_together(edit stage: any Stage, edit state: Board, timeout: Duration) {
 
 // A copy may have moved during another's last chance, and now be paused with the lock in its hands.
 //
-// Returns whether one has only changed from one way of waiting to another. That earns it no turn,
-// or a wait that times out and is tried again would earn them forever.
+// Returns whether one has only changed from one way of waiting to another, which may be at a
+// checkpoint of its retry. That earns it no turn, or copies that retry would earn them forever.
 fn notice_late_movers(edit stage: any Stage, edit state: Board) -> Bool {
   proved require agree(stage, state)
   claim if succeeds {
@@ -608,6 +610,7 @@ fn notice_late_movers(edit stage: any Stage, edit state: Board) -> Bool {
     :waiting(wait, _) = state.statuses[who] else continue
     if wait is :circling(_) { continue }
     match stage.peek(who) {
+      :checkpoint(name) if state.is_circle(who, name, stage.look()) => has_one_stirred = true
       :checkpoint(_) | :exited(_) | :signaled(_) => state.set_retry(who, :due)
       :blocked(inode) => if wait != :lock(inode) { has_one_stirred = true }
       :silent => if wait is not :silent { has_one_stirred = true }

@@ -255,6 +255,17 @@ test "copies that only sleep and come back to their retries are stuck after one 
   expect last_chances.map(turn => turn.step.who).sorted() == List.filled_by(waiters, at => at + 1)
 }
 
+// Every copy wakes after its own last chance. Left at its checkpoint, it would never end.
+test "but one that's back at its checkpoint is let go before the verdict" (
+  copies: WaiterCount,
+  is_back: Bool,
+) {
+  awake = if is_back { "lap" } else { "awake" }
+  exercise = Exercise { copies, timeout: 100ms }
+  run = toy.play([:checkpoint("lap"), :sleep(1500ms), :checkpoint(awake)], exercise, "")
+  expect run.outcome == :kept
+}
+
 type Seconds = Int where 0 <= it <= 8
 
 test "a copy that gives up at a checkpoint is shown to, and is neither killed nor still inside" (
