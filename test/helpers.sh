@@ -36,3 +36,19 @@ END
 
 # exercise LINE...: writes the file `exercise`.
 exercise() { printf '%s\n' "$@" > exercise; }
+
+# crossed NAME WAIT: makes a program whose copies take two locks in opposite orders.
+crossed() {
+  counter "$1" 'if [ $EXAMINER_COPY = B ]; then exec 3> till 4> ledger; else exec 3> ledger 4> till; fi
+flock 3; checkpoint "has one"
+'"$2" ''
+}
+
+says_standstill() { grep -qE '^FAILED: (stuck|deadlock)' out || fail "it's neither stuck nor a deadlock"; }
+
+# stands_still STEPS PROGRAM: the first run and its repeat end alike, with no more turns.
+stands_still() {
+  examine 1 --replay "$1" exercise "$2"
+  says_standstill
+  says "--replay \"$1\""
+}

@@ -3,24 +3,8 @@
 set -e
 . "$(dirname "$0")/helpers.sh"
 
-# crossed NAME WAIT: makes a program whose copies take two locks in opposite orders.
-crossed() {
-  counter "$1" 'if [ $EXAMINER_COPY = B ]; then exec 3> till 4> ledger; else exec 3> ledger 4> till; fi
-flock 3; checkpoint "has one"
-'"$2" ''
-}
-
 # limits LINE...: writes an exercise in which an endless schedule soon runs out of turns.
 limits() { exercise 'patience 5s' 'turns 10' 'file counter 0' 'promise count counter' "$@"; }
-
-says_standstill() { grep -qE '^FAILED: (stuck|deadlock)' out || fail "it's neither stuck nor a deadlock"; }
-
-# stands_still STEPS PROGRAM: the first run and its repeat end alike, with no more turns.
-stands_still() {
-  examine 1 --replay "$1" exercise "$2"
-  says_standstill
-  says "--replay \"$1\""
-}
 
 limits
 crossed slow 'until flock -w 1 4; do sleep 1; done'
