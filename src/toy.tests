@@ -10,6 +10,12 @@ import ./trials { Trials }
 
 pub type LockId = Int where 0 <= it <= 1
 
+pub type NoteStyle =
+  | rewritten
+  | piled_up
+  | rotated     // Each note replaces the last, under a new name.
+  | flickering  // It's there at every other look.
+
 pub type Op =
   | checkpoint(Text)
   | checkpoint_of(CopyId, Text)  // The other copies skip it.
@@ -30,6 +36,7 @@ pub type Op =
   | log_forever
   // It never gets on. Each look finds it waiting for the next of these locks, or just asleep.
   | waver(List<LockId?>)
+  | keep_notes(NoteStyle)  // From here on, it writes a note at each look while it wavers.
   | follow(leader: CopyId)  // The others wait here until the leader has come by.
   | lose_patience  // From here on, a wait for a lock times out, and the copy carries on without it.
   | go_back_if_locked(ops: Size)
@@ -49,6 +56,7 @@ data Process {
   is_impatient: Bool = false,
   tries: Int = 0,
   looks: Size = 0,
+  note_style: NoteStyle? = none,
   alarm: MonotonicTime? = none,
 }
 
@@ -152,6 +160,7 @@ fn Toy.run(edit self, who: CopyId, deadline: MonotonicTime) -> Report {
       }
       :set_alarm(length) => @processes[who].alarm = Clock.monotonic() + length
       :log_forever => return :silent
+      :keep_notes(style) => @processes[who].note_style = style
       :waver(waits) => {
         @processes[who].looks += 1
         some(lock) = waits[@processes[who].looks % waits.size] else return :silent
@@ -189,6 +198,15 @@ fn Toy.runs_unwatched(self, who: CopyId) -> Bool {
   process.is_released
     or (process.is_left_running and process.wakes_at is not none)
     or @program.get(process.at) is some(:waver(_))
+}
+
+fn Process.note_numbers(self) -> List<Int> {
+  match @note_style else return [] {
+    :rewritten => [0]
+    :piled_up => List.filled_by(@looks, at => at)
+    :rotated => [@looks]
+    :flickering => List.filled(@looks % 2, 0)
+  }
 }
 
 fn Toy.has_stopped_all_but(self, who: CopyId) -> Bool {
@@ -265,6 +283,12 @@ pub Toy is Stage {
     seen.files["counter"] = :whole("{@counter}\n".into_bytes())
     if @log_lines > 0 { seen.files["log"] = :whole("{@log_lines}".into_bytes()) }
     if @has_lock_folder { seen.files["lock"] = :folder }
+    for who, process in @processes {
+      for number in process.note_numbers() {
+        seen.files["note {who} {number}"] = :whole("{process.looks}".into_bytes())
+      }
+    }
+
     for inode, held in @holders {
       if held is some(holder) { seen.locks.push(Lock { holder, inode, name: "lock{inode}" }) }
     }

@@ -1,4 +1,4 @@
-import ./toy { LockId, Op, Toy, counting, increment }
+import ./toy { LockId, NoteStyle, Op, Toy, counting, increment }
 
 const with_kills = Exercise { ..counting, max_kills: 1 }
 
@@ -312,6 +312,15 @@ test "copies that get nowhere have one last chance each, however they wait" (
   program: List<Op> = [:flock_crossed(0), :checkpoint("has one"), :waver([first] + later)]
   run = toy.play(program, Exercise { ..counting, max_turns: 10 }, "A B B A")
   expect run.outcome is :broken(:stuck | :deadlocked) and run.turns.size == 6
+}
+
+test "and whatever notes they write" (first: LockId?, later: List<LockId?>, style: NoteStyle) {
+  start: List<Op> = [:flock_crossed(0), :checkpoint("has one")]
+  wait = Op.waver([first] + later)
+  exercise = Exercise { ..counting, max_turns: 10 }
+  run = toy.play(start + [Op.keep_notes(style), wait], exercise, "A B B A")
+  expect run.outcome is :broken(:stuck | :deadlocked) and run.turns.size == 6
+  expect run.outcome == toy.play(start + [wait], exercise, "A B B A").outcome
 }
 
 // Every pick is a step that's possible, so long waits come up often.
