@@ -26,6 +26,7 @@
     exercise's full `timeout`. This is about shortening: `--replay` runs the copies that I name.
 17. If my copies only sleep and come back to their retry checkpoints with nothing changed, they're stuck
     after one last chance each, however long they sleep and however many they are.
+18. If my copies never get their locks and reach no further checkpoint, I get FAILED, whatever notes they write.
 
 ## Other rules
 - A program that doesn't act the same each time can pass. If that made a planned step impossible, the
@@ -49,7 +50,12 @@
   with nothing changed. `promise alone` isn't watched there. A copy's first arrival at one of those starts
   the `timeout` again. After long waits, they get the longest of their last chances in place of `timeout`.
 - They go on if one ends or reaches any other checkpoint, and it then has the next turn. They also go on
-  if a file or a lock differs when the `timeout` is up, and doesn't change back within another.
+  if a file or a lock differs when the `timeout` is up, and doesn't change back within another. If
+  none is held at a checkpoint, or comes back to one, making or writing a file doesn't count.
+- Nor does removing a note then, since notes may replace each other. A note is a file that appeared in a turn
+  which left its copy silent, or asleep on a lock. Removing any other file still counts.
+- A file that a copy makes or writes in the turn in which it leaves a checkpoint still has the silent ones
+  tried again. So does one that a waiting copy writes as it turns to another wait, if any copy is held.
 - In a long wait, a lap ends at the first checkpoint at which the copy stood in that wait. No lap begins
   after `timeout`. One that's under way then may last `patience` in all, or `timeout` if that's less.
   After that the copy is stopped where it is.

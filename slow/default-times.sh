@@ -15,3 +15,12 @@ for length in 0.4 0.5 3 5; do
   says 'FAILED: stuck'
   says '--replay "A kill-A B B B"'
 done
+
+exercise 'file counter 0' 'promise count counter'
+for wait in '2 4; do echo retry >> log; sleep 0.5' '2 4; do date +%N > log; sleep 0.5' \
+    '2 4; do mktemp -p .; sleep 0.5' '1 4; do echo retry >> log; sleep 1' '1 4; do echo retry >> log'; do
+  crossed noting "until flock -w $wait; done"
+  fails_in_time noting
+  says_standstill
+  says '--replay "A B B A A B"'
+done

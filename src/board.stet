@@ -6,7 +6,7 @@
 // is held at a checkpoint, they're all set loose together. While another copy is paused, a waiting
 // one may be given a long wait, which is an ordinary turn as far as the others are concerned.
 import ./exercise { Exercise }
-import ./scene { Scene }
+import ./scene { Part, Scene }
 import ./schedule { CopyId, Step }
 
 // After this many turns in a row, the next copy is preferred. Otherwise a retry loop that keeps
@@ -89,6 +89,8 @@ pub type Board {
   // How often a copy may arrive at a checkpoint without waiting, as its loop was seen to end.
   known_laps: Map<Text, Int> = Map(),
   long_waits_had: Map<CopyId, Int> = Map(),
+  // The files that were made in a turn that left its copy silent, or asleep on a lock.
+  notes: Set<Text> = Set(),
   latest: CopyId = 0,
   streak: Size = 0,
 }
@@ -246,6 +248,14 @@ pub fn Board.retry_checkpoints(self) -> Set<(CopyId, Text)> {
   found
 }
 
+// How `scene` differs from the one on record, apart from what copies that get nowhere may do: make
+// files, write them, and remove their old notes.
+pub fn Board.changes_besides_notes(self, scene: Scene) -> Set<Part> {
+  var changes = scene.differences(@scene)
+  changes.retain(part => part is not :file(name) or not (scene.files.has(name) or @notes.has(name)))
+  changes
+}
+
 // Records that a copy isn't where it was last heard of, though it hasn't had a turn.
 pub fn Board.set_loose(edit self, who: CopyId, retry: Retry) {
   @statuses[who] = :waiting(:silent, retry)
@@ -390,6 +400,12 @@ fn Board.end_turn(
     and status is :waiting(now, _)
     and now == was
 
+  // Nor by notes, though the copy that wrote them now waits in another way.
+  has_only_noted = @statuses[who] is :waiting(_, _)
+    and status is :waiting(:lock(_) | :silent, _)
+    and @statuses.all(other => other.checkpoint() is none)
+    and @changes_besides_notes(scene).is_empty()
+
   // The time that ended this copy's wait has passed for the others too.
   has_gone_on = (is_last_chance or @statuses[who] is :waiting(:silent, _)) and status is :paused(_)
   for other in 0..@statuses.size {
@@ -397,10 +413,15 @@ fn Board.end_turn(
     is_due = match wait {
       :lock(inode) => has_ended or scene.locks_on(inode) != @scene.locks_on(inode)
       :circling(_) => is_news
-      :silent => is_news and not is_still_waiting
+      :silent => is_news and not is_still_waiting and not has_only_noted
     }
 
     if is_due or has_gone_on { @set_retry(other, :due) }
+  }
+
+  @notes.retain(name => scene.files.has(name))
+  if status is :waiting(:lock(_) | :silent, _) {
+    @notes.extend(scene.files.keys().filter(name => not @scene.files.has(name)))
   }
 
   @statuses[who] = status

@@ -70,6 +70,25 @@ test "a copy that stays silent doesn't wake another silent one" {
   expect board.statuses[1] == :waiting(:silent, :last_chance)
 }
 
+// B has turned from sleeping to waiting for a lock. Its first turn made "mine".
+test "nor does one that writes notes, unless a copy is held or something else has changed" {
+  is_one_held = each(true, false)
+  before = Scene { files: Map.of(["lock", "log", "mine"], name => (name, scene.Contents.folder)) }
+  var board = Board(Exercise { copies: 3 }, [0, 1, 2], empty), after = copy before
+  _ = after.files.swap_remove("mine")
+  board.record(2, if is_one_held { :checkpoint("read") } else { :exited(0) }, after)
+  board.record(1, :silent, before)
+  board.record(0, :silent, before)
+
+  after.files["log"] = :unreadable
+  after.files["new"] = :folder
+  change = each("none", "removal", "lock")
+  if change == "removal" { _ = after.files.swap_remove("lock") }
+  if change == "lock" { after.locks = locked_by_a.locks }
+  board.record(1, :blocked(7), after)
+  expect (board.statuses[0] is :waiting(_, :due)) == (is_one_held or change != "none")
+}
+
 test "a slow holder has its last chance before the copy that waits for it" {
   var board = two_copies()
   board.record(0, :silent, locked_by_a)

@@ -522,7 +522,8 @@ fn confirm_standstill(edit stage: any Stage, edit state: Board, timeout: Duratio
 // This is no turn. If a copy goes on, its next turn shows that.
 //
 // The checkpoints of a retry loop are passed at once. Locks and files may change hands at every
-// lap, so a change counts as going on only if as long again doesn't undo it.
+// lap, so a change counts as going on only if as long again doesn't undo it. Notes don't count at
+// all, unless a copy has been at such a checkpoint.
 fn run_together(edit stage: any Stage, edit state: Board, timeout: Duration) {
   proved require agree(stage, state) and not state.statuses.any(status => status is :paused(_))
   claim if succeeds {
@@ -547,7 +548,13 @@ fn run_together(edit stage: any Stage, edit state: Board, timeout: Duration) {
 
     now = Clock.monotonic()
     if now >= deadline {
-      changes = stage.look().differences(state.scene)
+      seen = stage.look()
+      changes = if retries.is_empty() {
+        state.changes_besides_notes(seen)
+      } else {
+        seen.differences(state.scene)
+      }
+
       lasting = changes.intersection(lasting else changes)
     }
 

@@ -319,8 +319,16 @@ test "and whatever notes they write" (first: LockId?, later: List<LockId?>, styl
   wait = Op.waver([first] + later)
   exercise = Exercise { ..counting, max_turns: 10 }
   run = toy.play(start + [Op.keep_notes(style), wait], exercise, "A B B A")
-  expect run.outcome is :broken(:stuck | :deadlocked) and run.turns.size == 6
-  expect run.outcome == toy.play(start + [wait], exercise, "A B B A").outcome
+  expect run.outcome is :broken(:stuck | :deadlocked)
+  expect run.turns.count(turn => turn.status is :waiting(_, :spent)) == 2
+
+  // A silent B is tried again for the note that A writes on leaving its checkpoint.
+  if run.turns[2].status is :waiting(:silent, _) {
+    expect run.turns.size == 7
+  } else {
+    expect run.turns.size == 6
+    expect run.outcome == toy.play(start + [wait], exercise, "A B B A").outcome
+  }
 }
 
 // Every pick is a step that's possible, so long waits come up often.

@@ -40,6 +40,12 @@ for note in 'echo retry >> log; sleep 0.1' 'echo retry >> log' 'mktemp -p .; sle
   stands_still 'A B B A A B' noting
 done
 
+# A note may replace the last one, or be there only during each wait.
+crossed rotating 'while :; do rm -f $$.*; mktemp -p . $$.XXXXXX; ! flock -w 0.15 4 || break; done'
+stands_still 'A B B A A B' rotating
+crossed marking 'until touch $$; flock -w 0.1 4; do rm $$; sleep 0.1; done'
+stands_still 'A B B A A B' marking
+
 # A copy that lets go of its lock has gone on, though it makes a note of that.
 crossed backing-off 'if [ $EXAMINER_COPY = B ]; then flock 4
 elif ! flock -w 1.2 4; then echo "backs off" >> log; flock -u 3; flock 4; flock 3; fi'
@@ -76,3 +82,12 @@ Files at the end:
   log: "backs off"
   till: empty
 END
+
+# A stops waiting during B's last chance, and is then slow. The copies run together, and it has
+# gone on if it removes a file meanwhile, but not if it only makes or writes one.
+limits 'timeout 1s' 'turns 20' 'file claim'
+crossed slow 'if [ $EXAMINER_COPY = B ]; then flock 4
+elif ! flock -w 1.5 4; then sleep 1; eval "$1"; sleep 2; flock -u 3; flock 4; flock 3; fi'
+examine 0 --replay 'A B B A A B' exercise slow 'rm claim'
+examine 1 --replay 'A B B A A B' exercise slow 'echo soon > claim; mkdir new'
+says 'FAILED: stuck'
