@@ -511,6 +511,11 @@ fn confirm_standstill(edit stage: any Stage, edit state: Board, timeout: Duratio
   claim if succeeds { state.has_moved_only(none, old state) or holds_nobody(state) }
   claim if succeeds and state.choices().is_empty() { not state.holds_one_back() }
 
+  // Nor is one that's found back at its retry checkpoint left there.
+  claim if succeeds and state.choices().is_empty() {
+    not (Board.is_circle returned true) or run_together called
+  }
+
   has_one_stirred = notice_late_movers(edit stage, edit state)
   if state.choices().is_empty() and (has_one_stirred or state.holds_one_back()) {
     run_together(edit stage, edit state, timeout)
