@@ -2,31 +2,28 @@
 
 ## Rules that must always hold
 1. I'm told that my program failed only after that same schedule has failed again in a fresh folder.
-2. My copy is never called deadlocked while it waits for a lock that a paused copy holds.
-3. A pass says exactly how many schedules were tried, and none of them went wrong.
-4. A schedule kills copies only at checkpoints, and no more often than the exercise allows.
-5. The shortened schedule shows the same failure, and is never longer than the one that was found.
-6. The examiner leaves no process behind, and no scratch folder unless it gets SIGKILL itself. There
+2. My copy is never called deadlocked while it waits for a lock that a paused copy holds, nor stuck just
+   because the examiner is holding back the copy that it waits for.
+3. A pass says exactly how many schedules were tried, and none of them went wrong or ran out of turns.
+   Running out is never called a failure either.
+4. If a schedule runs out of turns, and my program acts the same each time, the steps printed with that
+   UNSURE run that very schedule.
+5. A schedule kills copies only at checkpoints, and no more often than the exercise allows.
+6. The shortened schedule shows the same failure, and is never longer than the one that was found. It
+   leaves a copy out only if its steps also fail that way with that copy there, given the full `timeout`.
+7. The examiner leaves no process behind, and no scratch folder unless it gets SIGKILL itself. There
    are three exceptions, which leave the folder: the examiner dies of a fault that it can't catch, such
    as SIGABRT; a copy moves its scratch folder; or removing it takes over 5 s after a signal.
-7. If any schedule ran out of turns, I'm never told PASSED, and running out is never called a failure.
-8. If my program acts the same each time, the steps printed with that UNSURE run the very schedule that
-   ran out.
-9. No schedule has more long waits than the exercise allows, and no other copy moves during one.
-10. If my program just waits as long as it takes for a paused copy's lock, a long wait never makes it fail,
-    within this limit: each long wait that a copy has had in the schedule adds twice `timeout` to each of its
-    last chances. A copy that sleeps past that is stuck.
-11. If my exercise allows no long waits, my report is as it was.
-12. No copy or check runs more than a second past my time limit.
-13. If the examination ends within my limit, my report is just as it is without one.
-14. My copy is never called stuck just because the examiner is holding back the copy that it waits for.
-15. If none of my copies ends, reaches a checkpoint, or changes a file or a lock, I get a verdict, however
-    they wait.
-16. A story leaves a copy out only if its steps also fail that way with that copy there, given the
-    exercise's full `timeout`. This is about shortening: `--replay` runs the copies that I name.
-17. If my copies only sleep and come back to their retry checkpoints with nothing changed, they're stuck
-    after one last chance each, however long they sleep and however many they are.
-18. If my copies never get their locks and reach no further checkpoint, I get FAILED, whatever notes they write.
+8. No schedule has more long waits than the exercise allows, and no other copy moves during one.
+9. If my program just waits as long as it takes for a paused copy's lock, a long wait never makes it fail,
+   within this limit: each long wait that a copy has had in the schedule adds twice `timeout` to each of its
+   last chances. A copy that sleeps past that is stuck.
+10. No copy or check runs more than a second past my time limit, and a limit that isn't reached makes no
+    difference to my report.
+11. Copies that get nowhere get FAILED. That's so if they never get their locks and reach no more
+    checkpoints, however they wait and whatever notes they write. If they only sleep and come back to their
+    retry checkpoints with nothing changed, they're stuck after one last chance each, however long they
+    sleep and however many they are.
 
 ## Other rules
 - A program that doesn't act the same each time can pass. If that made a planned step impossible, the
@@ -91,8 +88,6 @@
 - `--replay` runs only the copies that it names, unless the exercise has a `check`. It passes over steps
   that aren't possible, and finishes the run by itself. It repeats a failure, but doesn't shorten it,
   and doesn't look for missing checkpoints. Its pass has no line that counts long waits.
-- Without a `check`, a replay of that UNSURE's steps leaves out a copy that never started before `turns`
-  ran out. It takes the same turns, and may then pass or fail.
 - A copy may use the `give-up` code only once another copy has started.
 - A kill is SIGKILL. When a copy ends or is killed, so is everything that it started. A kill stops them
   all first, so none can react to another's death.
