@@ -10,8 +10,9 @@ import ./process { Running }
 import ./scene { Lock, Scene }
 import ./schedule { CopyId }
 import ./survey
-import ./trial { Plan, Run, Stage, Standing, Trouble }
+import ./trial { Plan, Run, Stage, Standing }
 import ./trials { OutOfTime, Trials }
+import ./trouble { Trouble }
 
 // `words` is the student's command. Its program, like `exercise_folder`, works from any folder.
 pub data Setup {

@@ -10,8 +10,8 @@ import ./report
 import ./schedule
 import ./search
 import ./story
-import ./trial { Trouble }
 import ./trials { Trials }
+import ./trouble { Trouble }
 
 type TimeLimit = Duration where it > 0s, "has to be more than zero"
 

@@ -6,7 +6,8 @@ import unix
 import ./board { Report }
 import ./procfs
 import ./schedule { CopyId, letter }
-import ./trial { Standing, Trouble }
+import ./trial { Standing }
+import ./trouble { Trouble, interrupted }
 
 // A copy announces on this descriptor, and reads its permission from the next. A plain shell can
 // name only those up to 9, and students use 3 and 9 for their own locks.
@@ -252,5 +253,3 @@ fn Running.signal_all(self, signal: unix.SignalKind) {
 pub fn Running.held_locks(self) -> List<procfs.HeldLock> {
   if @ending is none { procfs.held_locks(Exec.pid(@child)) } else { [] }
 }
-
-fn interrupted() -> Trouble { Trouble { message: "interrupted" } }

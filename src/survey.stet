@@ -4,7 +4,7 @@ import io
 import sha256
 import tasks
 import ./scene { Contents }
-import ./trial { Trouble }
+import ./trouble { Trouble, interrupted }
 
 const kept_bytes = 1024
 
@@ -24,7 +24,7 @@ pub fn of(path: Path) -> Survey {
   check_limits(entries)
   for entry in entries {
     // Reading very many entries takes seconds, in which some processes are still running.
-    if not tasks.yield_now() { fail Trouble { message: "interrupted" } }
+    if not tasks.yield_now() { fail interrupted() }
 
     contents = read(folder, entry) catch e {
       if is_gone(e) { continue }

@@ -5,9 +5,7 @@ import ./exercise { Exercise, Promise }
 import ./judge { Failure, Tally }
 import ./scene { Part, Scene }
 import ./schedule { CopyId, Step }
-
-// The examiner itself can't go on. This says nothing of the student's locking.
-pub data Trouble { message: Text }
+import ./trouble { Trouble }
 
 // What a stage itself knows of a copy. The claims compare the board with this.
 pub type Standing =

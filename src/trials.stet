@@ -1,6 +1,7 @@
 // Runs in fresh folders, and the only way to get a failure that may be reported.
 import ./judge { Failure }
-import ./trial { Plan, Run, Trouble }
+import ./trial { Plan, Run }
+import ./trouble { Trouble, interrupted }
 
 pub port Trials {
   // Plays the plan with new copies, in a new folder.
@@ -20,7 +21,7 @@ pub fn fresh(plan: Plan) -> Run {
     :ran(run) => run
     :out_of_time => fail OutOfTime {}
     :trouble(trouble) => fail trouble
-    :timed_out | :canceled | :malformed => fail Trouble { message: "interrupted" }
+    :timed_out | :canceled | :malformed => fail interrupted()
   }
 }
 
