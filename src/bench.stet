@@ -3,7 +3,7 @@ import exec
 import file_details
 import io
 import tasks
-import ./board { Report }
+import ./board { Event }
 import ./exercise { Exercise }
 import ./judge { Tally }
 import ./process { Running }
@@ -121,10 +121,10 @@ Bench is Stage {
     if @copies.get(who) is some(running) { running.standing() } else { :loose }
   }
 
-  fn advance(edit self, who: CopyId, limit: Duration, contested: [Int]) -> Report {
+  fn advance(edit self, who: CopyId, limit: Duration, contested: [Int]) -> Event {
     if not @copies.has(who) { @copies[who] = Running.start(@setup.words, @folder, who) }
     @started(who).resume()
-    @started(who).await_report(limit, contested)
+    @started(who).await_event(limit, contested)
   }
 
   fn release(edit self, who: CopyId) { @started(who).resume() }
@@ -139,9 +139,9 @@ Bench is Stage {
     if not @started(who).is_frozen { @started(who).freeze() }
   }
 
-  fn peek(edit self, who: CopyId) -> Report { @started(who).peek() }
+  fn peek(edit self, who: CopyId) -> Event { @started(who).peek() }
 
-  fn dropout(edit self, who: CopyId) -> Report? { @started(who).dropout() }
+  fn dropout(edit self, who: CopyId) -> Event? { @started(who).dropout() }
 
   fn kill(edit self, who: CopyId) { @started(who).kill() }
 

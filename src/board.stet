@@ -17,7 +17,7 @@ const max_streak = 20
 const max_known_laps = 20
 
 // What a copy did with its turn.
-pub type Report =
+pub type Event =
   | checkpoint(Text)
   | blocked(inode: Int)
   | silent
@@ -56,9 +56,9 @@ pub fn Status.checkpoint(self) -> Str? {
   }
 }
 
-// Whether a status says what the copy reported.
-pub spec fn Status.tells(self, report: Report, give_up_code: u8?) -> Bool {
-  match report {
+// Whether a status says what the copy did.
+pub spec fn Status.tells(self, event: Event, give_up_code: u8?) -> Bool {
+  match event {
     :checkpoint(name) => self is :paused(at) | :waiting(:circling(at), _) and at == name
     :blocked(inode) => self is :waiting(:lock(wanted), _) and wanted == inode
     :silent => self is :waiting(:silent, _)
@@ -261,15 +261,15 @@ pub fn Board.set_loose(edit self, who: CopyId, retry: Retry) {
   @statuses[who] = :waiting(:silent, retry)
 }
 
-// Records a turn, or one of the reports in a long wait, and the scene that it left.
+// Records a turn, or one of the events in a long wait, and the scene that it left.
 pub fn Board.record(
   edit self,
   who: CopyId,
-  report: Report,
+  event: Event,
   scene: Scene,
   is_long_wait: Bool = false,
 ) {
-  claim @statuses[who].tells(report, @give_up_code) and identical(@scene, scene)
+  claim @statuses[who].tells(event, @give_up_code) and identical(@scene, scene)
   claim @has_moved_only(who, old self)
 
   // A copy that's set aside has its last chance to come.
@@ -283,7 +283,7 @@ pub fn Board.record(
   }
 
   // A copy that announces a checkpoint is on record as held there, until its own next turn.
-  claim if report is :checkpoint(name) { @statuses[who].checkpoint() == name }
+  claim if event is :checkpoint(name) { @statuses[who].checkpoint() == name }
   claim every other in 0..@statuses.size {
     other == who or @statuses[other].checkpoint() == (old @statuses)[other].checkpoint()
   }
@@ -292,7 +292,7 @@ pub fn Board.record(
     @visits.push_unique(Visit { who, checkpoint, scene: @scene })
   }
 
-  status: Status = match report {
+  status: Status = match event {
     :checkpoint(checkpoint) if @is_circle(who, checkpoint, scene) =>
       :waiting(:circling(checkpoint), :last_chance)
     :checkpoint(checkpoint) => :paused(checkpoint)
@@ -305,7 +305,7 @@ pub fn Board.record(
   }
 
   // The laps of a long wait earn the others nothing, even if a last chance later ends the loop.
-  if report is :checkpoint(checkpoint) and (status is :paused(_) or not is_long_wait) {
+  if event is :checkpoint(checkpoint) and (status is :paused(_) or not is_long_wait) {
     @arrivals.increment((who, checkpoint))
   }
 
@@ -319,12 +319,12 @@ pub fn Board.record(
     who,
     status,
     scene,
-    has_ended: report is :exited(_) | :signaled(_),
+    has_ended: event is :exited(_) | :signaled(_),
     is_last_chance: is_last_chance,
   )
 }
 
-// A long wait is one turn, however many reports it has.
+// A long wait is one turn, however many events it has.
 pub fn Board.begin_long_wait(edit self, who: CopyId) {
   @long_waits_left -= 1
   @long_waits_had.increment(who)
@@ -346,7 +346,7 @@ pub fn Board.record_kill(edit self, who: CopyId, scene: Scene) {
 }
 
 // The copy had ended by itself. The kill is used up even so.
-pub fn Board.record_missed_kill(edit self, who: CopyId, ending: Report, scene: Scene) {
+pub fn Board.record_missed_kill(edit self, who: CopyId, ending: Event, scene: Scene) {
   @kills_left -= 1
   @record(who, ending, scene)
 }

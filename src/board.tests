@@ -114,9 +114,9 @@ fn with_long_waits() -> Board {
   Board(Exercise { copies: 3, max_kills: 1, max_long_waits: 2 }, [0, 1, 2], empty)
 }
 
-fn Board.wait_long(edit self, who: CopyId, reports: [Report]) {
+fn Board.wait_long(edit self, who: CopyId, events: [Event]) {
   @begin_long_wait(who)
-  for report in reports { @record(who, report, empty, is_long_wait: true) }
+  for event in events { @record(who, event, empty, is_long_wait: true) }
 }
 
 test "long waits come after the kills, and run out" {
@@ -143,12 +143,12 @@ test "a long wait needs a copy that isn't due, and another that's paused and not
 }
 
 test "going on in a long wait wakes the others only if it would in an ordinary turn" {
-  report = each(Report.silent, Report.blocked(7), Report.checkpoint("busy"))
+  event = each(Event.silent, Event.blocked(7), Event.checkpoint("busy"))
   var board = with_long_waits()
   board.record(0, :checkpoint("read"), empty)
-  for who in [1, 1, 2, 2] { board.record(who, report, empty) }
+  for who in [1, 1, 2, 2] { board.record(who, event, empty) }
   board.wait_long(1, [:checkpoint("out")])
-  expect (board.statuses[2] is :waiting(_, :due)) == (report is :silent)
+  expect (board.statuses[2] is :waiting(_, :due)) == (event is :silent)
 }
 
 test "the laps of a long wait earn the others none, whenever the loop ends" {
@@ -156,7 +156,7 @@ test "the laps of a long wait earn the others none, whenever the loop ends" {
   var board = with_long_waits()
   board.record(0, :checkpoint("read"), empty)
   for who in [1, 1, 2, 2] { board.record(who, :checkpoint("lap"), empty) }
-  board.wait_long(1, List.filled(5, Report.checkpoint("lap")))
+  board.wait_long(1, List.filled(5, Event.checkpoint("lap")))
   board.record(1, :checkpoint("out"), empty, is_long_wait: not ends_in_last_chance)
   board.record(2, :checkpoint("lap"), empty)
   expect board.statuses[2] is :waiting(_, _)

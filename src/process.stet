@@ -3,7 +3,7 @@ import exec
 import net
 import tasks
 import unix
-import ./board { Report }
+import ./board { Event }
 import ./procfs
 import ./schedule { CopyId, letter }
 import ./trial { Standing }
@@ -31,13 +31,13 @@ pub type Running {
   pub readonly printed: List<u8> = [],
   is_at_checkpoint: Bool = false,
   pub readonly is_frozen: Bool = false,
-  ending: Report? = none,
+  ending: Event? = none,
   watch: Watch = Watch {},
 }
 
 // A copy's waits for locks since its latest turn began. One that keeps timing out and trying again
 // may be found in a wait or between two, by chance, and then a run wouldn't repeat. So it's called
-// restless, and reported as silent, if it begins a further wait once half of the turn is over.
+// restless, and counts as silent, if it begins a further wait once half of the turn is over.
 type Watch {
   halfway: MonotonicTime? = none,
   latest: procfs.LockWait? = none,
@@ -50,12 +50,12 @@ fn Watch.note(edit self, wait: procfs.LockWait, now: MonotonicTime) {
   @latest = wait
 }
 
-fn Watch.steadied(self, report: Report) -> Report {
-  if report is :blocked(_) and @is_restless { :silent } else { report }
+fn Watch.steadied(self, event: Event) -> Event {
+  if event is :blocked(_) and @is_restless { :silent } else { event }
 }
 
 pub spec fn Running.standing(self) -> Standing {
-  if @is_at_checkpoint { :held } else if @ending is some(report) { :ended(report) } else { :loose }
+  if @is_at_checkpoint { :held } else if @ending is some(event) { :ended(event) } else { :loose }
 }
 
 // Both ends stay open here, so a pipe never ends or breaks, whatever the copy closes.
@@ -115,7 +115,7 @@ pub fn Running.resume(edit self) {
 }
 
 // See `Stage.dropout`. A copy that exits with 0 has most likely not waited at all.
-pub fn Running.dropout(edit self) -> Report? {
+pub fn Running.dropout(edit self) -> Event? {
   @listen()
   ending = try @ending
   if ending is not :exited(_) | :signaled(_) or ending is :exited(0) or not @heard.is_empty() {
@@ -127,21 +127,21 @@ pub fn Running.dropout(edit self) -> Report? {
 }
 
 // See `Stage.advance`.
-pub fn Running.await_report(edit self, limit: Duration, contested: [Int]) -> Report {
+pub fn Running.await_event(edit self, limit: Duration, contested: [Int]) -> Event {
   deadline = Clock.monotonic() + limit
   @watch = Watch { halfway: deadline - limit / 2 }
   loop {
     is_late = Clock.monotonic() >= deadline
-    report = @observe()
-    match report {
+    event = @observe()
+    match event {
       :checkpoint(_) => {
         @heard.remove_range(0, @heard.find_or_end('\n') + 1)
         @is_at_checkpoint = true
-        return report
+        return event
       }
-      :exited(_) | :signaled(_) => return report
-      :blocked(inode) if contested.has(inode) => return report
-      :blocked(_) | :silent => if is_late { return @watch.steadied(report) }
+      :exited(_) | :signaled(_) => return event
+      :blocked(inode) if contested.has(inode) => return event
+      :blocked(_) | :silent => if is_late { return @watch.steadied(event) }
     }
 
     await_news(@news_sources())
@@ -159,12 +159,12 @@ pub fn await_news(sources: [exec.Awaited]) {
   if not tasks.yield_now() { fail interrupted() }
 }
 
-pub fn Running.peek(edit self) -> Report {
-  report = @observe()
-  @watch.steadied(report)
+pub fn Running.peek(edit self) -> Event {
+  event = @observe()
+  @watch.steadied(event)
 }
 
-fn Running.observe(edit self) -> Report {
+fn Running.observe(edit self) -> Event {
   @listen()
   (line, rest) = @heard.cut('\n')
   if line.size >= max_announcement_bytes {
@@ -174,7 +174,7 @@ fn Running.observe(edit self) -> Report {
   }
 
   if rest is not none { return :checkpoint(line.trim().utf8_lossy()) }
-  if @ending is some(report) { return report }
+  if @ending is some(event) { return event }
   wait = procfs.lock_wait(Exec.pid(@child)) else return :silent
   @watch.note(wait, Clock.monotonic())
   :blocked(wait.inode)

@@ -24,8 +24,8 @@ pub fn shorten(found: Reproduced, exercise: Exercise) -> Reproduced {
   }
 
   // Drafts nearly always show which copies are needless, but may take a slow one for stuck.
-  for is_hasty in [true, false] {
-    simpler = simplify(found, exercise, is_hasty)
+  for is_draft in [true, false] {
+    simpler = simplify(found, exercise, is_draft)
     if fails_with_everyone(simpler.run, found, is_draft: false) { return simpler }
   }
 
@@ -33,7 +33,7 @@ pub fn shorten(found: Reproduced, exercise: Exercise) -> Reproduced {
 }
 
 // Tries at most as many simpler schedules as the search may.
-fn simplify(found: Reproduced, exercise: Exercise, is_hasty: Bool) -> Reproduced {
+fn simplify(found: Reproduced, exercise: Exercise, is_draft: Bool) -> Reproduced {
   var best = copy found.run, tried = Set<Plan>()
   while tried.size < exercise.max_schedules {
     plans = simpler_plans(best.plan(), exercise.holds_for_fewer_copies())
@@ -41,7 +41,7 @@ fn simplify(found: Reproduced, exercise: Exercise, is_hasty: Bool) -> Reproduced
     tried.add(plan)
     run = trials.fresh(Plan { ..copy plan, is_draft: true })
     if not fails_like(run, found) or effort(run) >= effort(best) { continue }
-    if fails_with_everyone(run, found, is_draft: is_hasty) { best = run }
+    if fails_with_everyone(run, found, is_draft) { best = run }
   }
 
   if best.plan() == found.run.plan() { return found }

@@ -72,7 +72,7 @@ fn describe_lock_wait(locks: [Lock]) -> Text {
 fn changes(before: Scene, after: Scene) -> List<Text> {
   var lines = List<Text>()
   for name, contents in after.files {
-    if before.files.get(name) != contents { lines.push("{safe(name)}: {shorten(show(contents))}") }
+    if before.files.get(name) != contents { lines.push("{safe(name)}: {fit_cell(show(contents))}") }
   }
 
   for name, _ in before.files {
@@ -142,7 +142,7 @@ pub fn quote(bytes: [u8]) -> Text {
 pub fn safe(text: Str) -> Text { printf.replace_control_chars(text) }
 
 // Keeps both ends, since a log changes at its end.
-fn shorten(text: Str) -> Text {
+fn fit_cell(text: Str) -> Text {
   if unicode.display_width(text) <= cell_width { return text }
   unicode.truncate(text, cell_width / 2) + unicode.truncate_start(text, cell_width / 2, "")
 }

@@ -44,6 +44,6 @@ test "removing a locked file doesn't unlock it" {
 expect quote("a\nb\u{1b}[2J") == "\"a\\nb\u{fffd}[2J\""
 
 test "any contents fit on one short line" (contents: Contents) {
-  cell = shorten(show(contents))
+  cell = fit_cell(show(contents))
   expect unicode.display_width(cell) <= cell_width and cell.bytes.all(byte => byte >= ' ')
 }

@@ -1,6 +1,6 @@
 // A toy machine, whose copies run a list of operations on a counter and two kinds of lock.
 import tasks
-import ./board { Report }
+import ./board { Event }
 import ./exercise { Exercise }
 import ./judge { Tally }
 import ./scene { Lock, Scene }
@@ -50,9 +50,9 @@ data Process {
   standing: Standing = :loose,
   wakes_at: MonotonicTime? = none,
   is_left_running: Bool = false,
-  // A copy that's released runs whenever it's looked at, until it has something to report.
+  // A copy that's released runs whenever it's looked at, until it has something to show.
   is_released: Bool = false,
-  unreported: Report? = none,
+  pending: Event? = none,
   is_impatient: Bool = false,
   tries: Int = 0,
   looks: Size = 0,
@@ -103,7 +103,7 @@ fn Toy.sleeps_past(edit self, who: CopyId, length: Duration, deadline: Monotonic
   wakes_at > deadline
 }
 
-fn Toy.run(edit self, who: CopyId, deadline: MonotonicTime) -> Report {
+fn Toy.run(edit self, who: CopyId, deadline: MonotonicTime) -> Event {
   while @processes[who].at < @program.size {
     match @program[@processes[who].at] {
       :checkpoint(name) => {
@@ -185,7 +185,7 @@ fn Toy.ring_alarms_of_all_but(edit self, who: CopyId) {
     if other == who or @processes[other].standing is not :held { continue }
     if @processes[other].alarm is some(time) and time <= Clock.monotonic() {
       @processes[other].alarm = none
-      @processes[other].unreported = :exited(give_up_code)
+      @processes[other].pending = :exited(give_up_code)
       @unlock_all(other)
       @alarms_rung += 1
     }
@@ -218,25 +218,25 @@ pub fn Toy.has_stopped_all(self) -> Bool { not @processes.any(process => process
 pub Toy is Stage {
   spec fn standing(self, who: CopyId) -> Standing { @processes[who].standing }
 
-  fn advance(edit self, who: CopyId, limit: Duration, _contested: [Int]) -> Report {
+  fn advance(edit self, who: CopyId, limit: Duration, _contested: [Int]) -> Event {
     // Only in a last chance may another copy be running.
     if limit == counting.patience { expect @has_stopped_all_but(who) }
 
     @ring_alarms_of_all_but(who)
-    report = @processes[who].unreported.take() else @run(who, Clock.monotonic() + limit)
+    event = @processes[who].pending.take() else @run(who, Clock.monotonic() + limit)
     if limit > 0s { _ = tasks.sleep(1s) }
     @processes[who].is_released = false
-    @processes[who].is_left_running = report is :blocked(_) | :silent
+    @processes[who].is_left_running = event is :blocked(_) | :silent
     @log_lines += @processes.count(
       process => process.is_left_running and @program.get(process.at) is some(:log_forever)
     )
-    @processes[who].standing = match report {
+    @processes[who].standing = match event {
       :checkpoint(_) => :held
-      :exited(_) | :signaled(_) => :ended(report)
+      :exited(_) | :signaled(_) => :ended(event)
       :blocked(_) | :silent => :loose
     }
 
-    report
+    event
   }
 
   fn release(edit self, who: CopyId) {
@@ -253,19 +253,19 @@ pub Toy is Stage {
     @processes[who].is_released = false
   }
 
-  fn peek(edit self, who: CopyId) -> Report {
-    if @processes[who].unreported is some(report) { return report }
+  fn peek(edit self, who: CopyId) -> Event {
+    if @processes[who].pending is some(event) { return event }
     if @runs_unwatched(who) {
-      report = @run(who, Clock.monotonic())
-      if report is not :blocked(_) | :silent { @processes[who].unreported = report }
-      return report
+      event = @run(who, Clock.monotonic())
+      if event is not :blocked(_) | :silent { @processes[who].pending = event }
+      return event
     }
 
     if @wanted(who) is some(lock) { :blocked(lock) } else { :silent }
   }
 
-  fn dropout(edit self, who: CopyId) -> Report? {
-    ending = try @processes[who].unreported
+  fn dropout(edit self, who: CopyId) -> Event? {
+    ending = try @processes[who].pending
     @processes[who].standing = :ended(ending)
     ending
   }

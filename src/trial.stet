@@ -1,6 +1,6 @@
 // Plays one schedule to its end, and says how it came out.
 import io
-import ./board { Board, Report, Status }
+import ./board { Board, Event, Status }
 import ./exercise { Exercise, Promise }
 import ./judge { Failure, Tally }
 import ./scene { Part, Scene }
@@ -10,7 +10,7 @@ import ./trouble { Trouble }
 // What a stage itself knows of a copy. The claims compare the board with this.
 pub type Standing =
   | held  // It has announced a checkpoint, and hasn't been given permission to go on.
-  | ended(Report)
+  | ended(Event)
   | loose  // It hasn't started, or it's between checkpoints.
 
 // Unless it's given a turn, all that can happen to a copy is that a loose one is seen to end.
@@ -24,7 +24,7 @@ pub trait Stage {
 
   // Lets a copy run until it reaches a checkpoint or ends, or for `limit`. It returns early if the
   // copy blocks on one of the `contested` inodes.
-  advance(edit self, who: CopyId, limit: Duration, contested: [Int]) -> Report
+  advance(edit self, who: CopyId, limit: Duration, contested: [Int]) -> Event
     fails Trouble | io.Error
     claim if succeeds {
       match result {
@@ -48,7 +48,7 @@ pub trait Stage {
       }
     }
 
-  // Waits for a moment, or until a copy may have something to report.
+  // Waits for a moment, or until a copy may have something to show.
   await_news(self) fails Trouble
 
   // Stops a copy between checkpoints, until its next `advance` or `release`.
@@ -57,15 +57,15 @@ pub trait Stage {
       every other: CopyId { @standing(other).follows((old self).standing(other)) }
     }
 
-  // What a copy that was left running has done so far. Its next `advance` still reports that.
-  peek(edit self, who: CopyId) -> Report fails Trouble | io.Error
+  // What a copy that was left running has done so far. Its next `advance` still returns that.
+  peek(edit self, who: CopyId) -> Event fails Trouble | io.Error
     claim if succeeds {
       every other: CopyId { @standing(other).follows((old self).standing(other)) }
     }
 
   // A held copy's ending, if it has died of a signal or exited with a code other than 0, as when
-  // its own alarm rings. Its next `advance` still reports that.
-  dropout(edit self, who: CopyId) -> Report? fails Trouble | io.Error
+  // its own alarm rings. Its next `advance` still returns that.
+  dropout(edit self, who: CopyId) -> Event? fails Trouble | io.Error
     proved require @standing(who) is :held
     claim if succeeds {
       match result {
@@ -144,8 +144,8 @@ spec fn agree(stage: any Stage, state: Board) -> Bool {
       :paused(_) | :waiting(:circling(_), _) => stage.standing(who) is :held
       :absent | :unstarted | :waiting(_, _) => stage.standing(who) is not :held
       :killed => stage.standing(who) is :ended(_)
-      :finished | :gave_up | :exited(_) | :signaled(_) => stage.standing(who) is :ended(report)
-        and state.statuses[who].tells(report, state.give_up_code)
+      :finished | :gave_up | :exited(_) | :signaled(_) => stage.standing(who) is :ended(event)
+        and state.statuses[who].tells(event, state.give_up_code)
     }
   }
 }
@@ -169,7 +169,7 @@ spec fn is_met(promise: Promise, scene: Scene, finished: Int, killed: Int) -> Bo
   }
 }
 
-spec fn is_proper(ending: Report, give_up_code: u8?) -> Bool {
+spec fn is_proper(ending: Event, give_up_code: u8?) -> Bool {
   ending is :exited(code) and (code == 0 or (give_up_code is some(allowed) and code == allowed))
 }
 
@@ -377,11 +377,11 @@ fn take_turn(
   match step.action {
     :go => {
       contested = state.scene.locks.filter(lock => lock.holder != who).map(lock => lock.inode)
-      report = stage.advance(who, exercise.patience, contested)
+      event = stage.advance(who, exercise.patience, contested)
 
       // Left running, it would race the copy that frees its lock, and the run wouldn't repeat.
-      if report is :blocked(_) | :silent { stage.freeze(who) }
-      state.record(who, report, stage.look())
+      if event is :blocked(_) | :silent { stage.freeze(who) }
+      state.record(who, event, stage.look())
     }
     :kill => if stage.dropout(who) is some(ending) {
       state.record_missed_kill(who, ending, stage.look())
@@ -425,9 +425,9 @@ fn give_long_wait(edit stage: any Stage, edit state: Board, who: CopyId, exercis
       other == who or stage.standing(other).follows((old stage).standing(other))
     }
 
-    report = stage.advance(who, cutoff - now, [])
-    if report is :blocked(_) | :silent { stage.freeze(who) }
-    state.record(who, report, stage.look(), is_long_wait: true)
+    event = stage.advance(who, cutoff - now, [])
+    if event is :blocked(_) | :silent { stage.freeze(who) }
+    state.record(who, event, stage.look(), is_long_wait: true)
     :waiting(:circling(checkpoint), _) = state.statuses[who] else return
     if judge.after_turn(exercise.promises, state.statuses) is not none { return }
 
@@ -476,8 +476,8 @@ fn give_last_chance(
   loop {
     invariant agree(stage, state) and state.has_moved_only(who, old state)
 
-    report = stage.advance(who, length, [])
-    state.record(who, report, stage.look())
+    event = stage.advance(who, length, [])
+    state.record(who, event, stage.look())
     if state.statuses[who] is not :waiting(:circling(_), _) or Clock.monotonic() >= deadline {
       break
     }
