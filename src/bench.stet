@@ -7,10 +7,12 @@ import ./board { Event }
 import ./exercise { Exercise }
 import ./judge { Tally }
 import ./process { Running }
+import ./run { Plan, Run }
 import ./scene { Lock, Scene }
 import ./schedule { CopyId }
+import ./stage { Stage, Standing }
 import ./survey
-import ./trial { Plan, Run, Stage, Standing }
+import ./trial
 import ./trials { OutOfTime, Trials }
 import ./trouble { Trouble }
 

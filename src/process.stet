@@ -6,7 +6,7 @@ import unix
 import ./board { Event }
 import ./procfs
 import ./schedule { CopyId, letter }
-import ./trial { Standing }
+import ./stage { Standing }
 import ./trouble { Trouble, interrupted }
 
 // A copy announces on this descriptor, and reads its permission from the next. A plain shell can

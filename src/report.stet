@@ -1,10 +1,10 @@
 // Words a finding for the student.
 import ./exercise { Exercise }
 import ./judge { Failure }
+import ./run { Run }
 import ./schedule { letter }
 import ./search { Coverage, Doubt, Finding }
 import ./story { quote, safe }
-import ./trial { Run }
 import ./trials { Reproduced }
 
 // The story of a run that didn't end shows this many turns after the steps that start it off.

@@ -4,9 +4,9 @@
 // for a while, and then departs from it. Those with the fewest departures come first, since most
 // races need only one or two. None departs from one that ran out of turns.
 import ./exercise { Exercise, Promise }
+import ./run { Plan, Run }
 import ./schedule { CopyId, Step }
 import ./shorten { shorten }
-import ./trial { Plan, Run }
 import ./trials { OutOfTime, Reproduced, Trials }
 
 // The search stops once this many schedules have run out of turns.

@@ -1,7 +1,7 @@
 // Makes a failing schedule easier to follow: fewer turns, fewer copies and fewer switches.
 import ./exercise { Exercise }
+import ./run { Plan, Run }
 import ./schedule { Step }
-import ./trial { Plan, Run }
 import ./trials { OutOfTime, Reproduced, Trials }
 
 pub fn shorten(found: Reproduced, exercise: Exercise) -> Reproduced {

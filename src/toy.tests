@@ -3,9 +3,11 @@ import tasks
 import ./board { Event }
 import ./exercise { Exercise }
 import ./judge { Tally }
+import ./run { Plan, Run }
 import ./scene { Lock, Scene }
 import ./schedule { CopyId }
-import ./trial { Plan, Run, Stage, Standing }
+import ./stage { Stage, Standing }
+import ./trial
 import ./trials { Trials }
 
 pub type LockId = Int where 0 <= it <= 1

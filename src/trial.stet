@@ -1,141 +1,14 @@
 // Plays one schedule to its end, and says how it came out.
-import io
-import ./board { Board, Event, Status }
+import ./board { Board, Event }
 import ./exercise { Exercise, Promise }
 import ./judge { Failure, Tally }
+import ./run { Outcome, Plan, Run, Turn }
 import ./scene { Part, Scene }
 import ./schedule { CopyId, Step }
-import ./trouble { Trouble }
-
-// What a stage itself knows of a copy. The claims compare the board with this.
-pub type Standing =
-  | held  // It has announced a checkpoint, and hasn't been given permission to go on.
-  | ended(Event)
-  | loose  // It hasn't started, or it's between checkpoints.
-
-// Unless it's given a turn, all that can happen to a copy is that a loose one is seen to end.
-pub spec fn Standing.follows(self, before: Standing) -> Bool {
-  self == before or (before is :loose and self is :ended(_))
-}
-
-// The copies of one run, and the folder that they share.
-pub trait Stage {
-  spec standing(self, who: CopyId) -> Standing
-
-  // Lets a copy run until it reaches a checkpoint or ends, or for `limit`. It returns early if the
-  // copy blocks on one of the `contested` inodes.
-  advance(edit self, who: CopyId, limit: Duration, contested: [Int]) -> Event
-    fails Trouble | io.Error
-    claim if succeeds {
-      match result {
-        :checkpoint(_) => @standing(who) is :held
-        :exited(_) | :signaled(_) => @standing(who) == :ended(result)
-        :blocked(_) | :silent => @standing(who) is not :held
-      }
-    }
-    claim if succeeds {
-      every other: CopyId {
-        other == who or @standing(other) == (old self).standing(other)
-      }
-    }
-
-  // Lets a copy run on, and doesn't wait to see what it does.
-  release(edit self, who: CopyId) fails Trouble | io.Error
-    claim if succeeds { @standing(who) is not :held }
-    claim if succeeds {
-      every other: CopyId {
-        other == who or @standing(other) == (old self).standing(other)
-      }
-    }
-
-  // Waits for a moment, or until a copy may have something to show.
-  await_news(self) fails Trouble
-
-  // Stops a copy between checkpoints, until its next `advance` or `release`.
-  freeze(edit self, who: CopyId) fails Trouble | io.Error
-    claim if succeeds {
-      every other: CopyId { @standing(other).follows((old self).standing(other)) }
-    }
-
-  // What a copy that was left running has done so far. Its next `advance` still returns that.
-  peek(edit self, who: CopyId) -> Event fails Trouble | io.Error
-    claim if succeeds {
-      every other: CopyId { @standing(other).follows((old self).standing(other)) }
-    }
-
-  // A held copy's ending, if it has died of a signal or exited with a code other than 0, as when
-  // its own alarm rings. Its next `advance` still returns that.
-  dropout(edit self, who: CopyId) -> Event? fails Trouble | io.Error
-    proved require @standing(who) is :held
-    claim if succeeds {
-      match result {
-        some(ending) => ending is :exited(_) | :signaled(_) and @standing(who) == :ended(ending)
-        none => @standing(who) is :held
-      }
-    }
-    claim if succeeds {
-      every other: CopyId {
-        other == who or @standing(other) == (old self).standing(other)
-      }
-    }
-
-  kill(edit self, who: CopyId) fails Trouble | io.Error
-    proved require @standing(who) is :held
-    claim if succeeds { @standing(who) is :ended(_) }
-    claim if succeeds {
-      every other: CopyId {
-        other == who or @standing(other) == (old self).standing(other)
-      }
-    }
-
-  // Ends every copy at once, when the run can't be finished.
-  abandon(self)
-
-  look(self) -> Scene fails Trouble | io.Error
-
-  // The end of what a copy has printed.
-  output(self, who: CopyId) -> Text
-
-  // Runs the exercise's own check, and returns its output if it failed.
-  check(self, command: Str, ended: Tally) -> Text? fails Trouble | io.Error
-}
+import ./stage { Stage }
 
 // The most turns in a brief run.
 const brief_turns = 100
-
-// A run takes those of `steps` that are possible, and after them the usual choice at each turn.
-pub data Plan {
-  cast: List<CopyId>,
-  steps: List<Step>,
-  // A draft cuts last chances short to save time, so its failure is only a guess.
-  is_draft: Bool = false,
-  is_brief: Bool = false,
-}
-
-// `step` is one of `choices`, which begin with the usual one. The rest are as the step left them.
-pub data Turn {
-  step: Step,
-  choices: List<Step>,
-  status: Status,
-  scene: Scene,
-  are_all_waiting: Bool,
-}
-
-pub type Outcome = kept | broken(Failure) | out_of_turns
-
-pub data Run {
-  cast: List<CopyId>,
-  is_brief: Bool,
-  opening: Scene,
-  turns: List<Turn>,
-  outcome: Outcome,
-  last_output: Text = "",  // From the copy that had the last turn.
-}
-
-pub fn Run.steps(self) -> List<Step> { @turns.map(turn => turn.step) }
-
-// The plan that repeats this run.
-pub fn Run.plan(self) -> Plan { Plan { cast: @cast, steps: @steps(), is_brief: @is_brief } }
 
 // Whether the board has the same copies at checkpoints as the stage, and knows only real endings.
 spec fn agree(stage: any Stage, state: Board) -> Bool {

@@ -1,3 +1,4 @@
+import ./board { Status }
 import ./toy { LockId, NoteStyle, Op, Toy, counting, increment }
 
 const with_kills = Exercise { ..counting, max_kills: 1 }

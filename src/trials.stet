@@ -1,6 +1,6 @@
 // Runs in fresh folders, and the only way to get a failure that may be reported.
 import ./judge { Failure }
-import ./trial { Plan, Run }
+import ./run { Plan, Run }
 import ./trouble { Trouble, interrupted }
 
 pub port Trials {
