@@ -1,0 +1,17 @@
+// Terms for the claims that tie what the board has on record to what the stage knows.
+import ./board { Board }
+import ./schedule { CopyId }
+import ./stage { Stage }
+
+// Whether the board has the same copies at checkpoints as the stage, and knows only real endings.
+pub spec fn agree(stage: any Stage, state: Board) -> Bool {
+  every who: CopyId {
+    match state.statuses.get(who) else :absent {
+      :paused(_) | :waiting(:circling(_), _) => stage.standing(who) is :held
+      :absent | :unstarted | :waiting(_, _) => stage.standing(who) is not :held
+      :killed => stage.standing(who) is :ended(_)
+      :finished | :gave_up | :exited(_) | :signaled(_) => stage.standing(who) is :ended(event)
+        and state.statuses[who].tells(event, state.give_up_code)
+    }
+  }
+}
