@@ -15,3 +15,13 @@ pub spec fn agree(stage: any Stage, state: Board) -> Bool {
     }
   }
 }
+
+// Whether they agree, and no copy but `who`, if any, has moved since the board was `before`.
+pub spec fn agree_on_move(stage: any Stage, state: Board, who: CopyId?, before: Board) -> Bool {
+  agree(stage, state) and state.has_moved_only(who, before)
+}
+
+// Whether they agree, and nothing has changed since then but that copies may have been set loose.
+pub spec fn agree_on_loosening(stage: any Stage, state: Board, before: Board) -> Bool {
+  agree(stage, state) and state.has_only_loosened(before)
+}

@@ -12,11 +12,6 @@ pub type Standing =
   | ended(Event)
   | loose  // It hasn't started, or it's between checkpoints.
 
-// Unless it's given a turn, all that can happen to a copy is that a loose one is seen to end.
-pub spec fn Standing.follows(self, before: Standing) -> Bool {
-  self == before or (before is :loose and self is :ended(_))
-}
-
 // The copies of one run, and the folder that they share.
 pub trait Stage {
   spec standing(self, who: CopyId) -> Standing
@@ -32,35 +27,23 @@ pub trait Stage {
         :blocked(_) | :silent => @standing(who) is not :held
       }
     }
-    claim if succeeds {
-      every other: CopyId {
-        other == who or @standing(other) == (old self).standing(other)
-      }
-    }
+    claim if succeeds { @has_moved_only(who, old self) }
 
   // Lets a copy run on, and doesn't wait to see what it does.
   release(edit self, who: CopyId) fails Trouble | io.Error
     claim if succeeds { @standing(who) is not :held }
-    claim if succeeds {
-      every other: CopyId {
-        other == who or @standing(other) == (old self).standing(other)
-      }
-    }
+    claim if succeeds { @has_moved_only(who, old self) }
 
   // Waits for a moment, or until a copy may have something to show.
   await_news(self) fails Trouble
 
   // Stops a copy between checkpoints, until its next `advance` or `release`.
   freeze(edit self, who: CopyId) fails Trouble | io.Error
-    claim if succeeds {
-      every other: CopyId { @standing(other).follows((old self).standing(other)) }
-    }
+    claim if succeeds { @has_let_go_only(none, old self) }
 
   // What a copy that was left running has done so far. Its next `advance` still returns that.
   peek(edit self, who: CopyId) -> Event fails Trouble | io.Error
-    claim if succeeds {
-      every other: CopyId { @standing(other).follows((old self).standing(other)) }
-    }
+    claim if succeeds { @has_let_go_only(none, old self) }
 
   // A held copy's ending, if it has died of a signal or exited with a code other than 0, as when
   // its own alarm rings. Its next `advance` still returns that.
@@ -72,20 +55,12 @@ pub trait Stage {
         none => @standing(who) is :held
       }
     }
-    claim if succeeds {
-      every other: CopyId {
-        other == who or @standing(other) == (old self).standing(other)
-      }
-    }
+    claim if succeeds { @has_moved_only(who, old self) }
 
   kill(edit self, who: CopyId) fails Trouble | io.Error
     proved require @standing(who) is :held
     claim if succeeds { @standing(who) is :ended(_) }
-    claim if succeeds {
-      every other: CopyId {
-        other == who or @standing(other) == (old self).standing(other)
-      }
-    }
+    claim if succeeds { @has_moved_only(who, old self) }
 
   // Ends every copy at once, when the run can't be finished.
   abandon(self)
@@ -97,4 +72,19 @@ pub trait Stage {
 
   // Runs the exercise's own check, and returns its output if it failed.
   check(self, command: Str, ended: Tally) -> Text? fails Trouble | io.Error
+}
+
+// Whether every copy but `who` stands as it did before.
+pub spec fn Stage.has_moved_only(self, who: CopyId, before: Self) -> Bool {
+  every other: CopyId { other == who or @standing(other) == before.standing(other) }
+}
+
+// Whether all that has happened to the copies, apart from any `who`, is that some loose ones were
+// seen to end.
+pub spec fn Stage.has_let_go_only(self, who: CopyId?, before: Self) -> Bool {
+  every other: CopyId {
+    (who is some(mover) and other == mover)
+      or @standing(other) == before.standing(other)
+      or (before.standing(other) is :loose and @standing(other) is :ended(_))
+  }
 }

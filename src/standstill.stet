@@ -1,5 +1,5 @@
 // Makes sure that copies really get nowhere, before they're called stuck or deadlocked.
-import ./agreement { agree }
+import ./agreement { agree, agree_on_loosening, agree_on_move }
 import ./board { Board }
 import ./scene { Part }
 import ./stage { Stage }
@@ -12,7 +12,7 @@ spec fn holds_nobody(state: Board) -> Bool {
 // on is due a turn.
 pub fn confirm_standstill(edit stage: any Stage, edit state: Board, timeout: Duration) {
   proved require agree(stage, state)
-  claim if succeeds { agree(stage, state) and state.has_only_loosened(old state) }
+  claim if succeeds { agree_on_loosening(stage, state, old state) }
   claim if succeeds { state.has_moved_only(none, old state) or holds_nobody(state) }
   claim if succeeds and state.choices().is_empty() { not state.holds_one_back() }
 
@@ -37,12 +37,12 @@ pub fn confirm_standstill(edit stage: any Stage, edit state: Board, timeout: Dur
 fn run_together(edit stage: any Stage, edit state: Board, timeout: Duration) {
   proved require agree(stage, state) and not state.statuses.any(status => status is :paused(_))
   claim if succeeds {
-    agree(stage, state) and state.has_only_loosened(old state) and holds_nobody(state)
+    agree_on_loosening(stage, state, old state) and holds_nobody(state)
   }
 
   var retries = state.retry_checkpoints(), length = timeout
   for who in 0..state.statuses.size {
-    invariant agree(stage, state) and state.has_only_loosened(old state)
+    invariant agree_on_loosening(stage, state, old state)
     invariant every earlier in 0..who { state.statuses[earlier] is not :waiting(:circling(_), _) }
 
     if state.statuses[who] is not :waiting(_, _) { continue }
@@ -54,7 +54,7 @@ fn run_together(edit stage: any Stage, edit state: Board, timeout: Duration) {
   // `lasting` is what has differed at every look since the deadline.
   var deadline = Clock.monotonic() + length, lasting: Set<Part>? = none
   loop {
-    invariant agree(stage, state) and state.has_only_loosened(old state) and holds_nobody(state)
+    invariant agree_on_loosening(stage, state, old state) and holds_nobody(state)
 
     now = Clock.monotonic()
     if now >= deadline {
@@ -69,7 +69,7 @@ fn run_together(edit stage: any Stage, edit state: Board, timeout: Duration) {
     }
 
     for who in 0..state.statuses.size {
-      invariant agree(stage, state) and state.has_only_loosened(old state) and holds_nobody(state)
+      invariant agree_on_loosening(stage, state, old state) and holds_nobody(state)
 
       if state.statuses[who] is not :waiting(_, _) { continue }
       match stage.peek(who) {
@@ -99,7 +99,7 @@ fn run_together(edit stage: any Stage, edit state: Board, timeout: Duration) {
   }
 
   for who in 0..state.statuses.size {
-    invariant agree(stage, state) and state.has_only_loosened(old state) and holds_nobody(state)
+    invariant agree_on_loosening(stage, state, old state) and holds_nobody(state)
 
     state.set_retry(who, :due)
   }
@@ -111,16 +111,14 @@ fn run_together(edit stage: any Stage, edit state: Board, timeout: Duration) {
 // checkpoint of its retry. That earns it no turn, or copies that retry would earn them forever.
 pub fn notice_late_movers(edit stage: any Stage, edit state: Board) -> Bool {
   proved require agree(stage, state)
-  claim if succeeds {
-    agree(stage, state) and state.has_moved_only(none, old state)
-  }
+  claim if succeeds { agree_on_move(stage, state, none, old state) }
 
   claim state.finished() == (old state).finished() and state.killed() == (old state).killed()
   claim identical(state.scene, old state.scene)
 
   var has_one_stirred = false
   for who in 0..state.statuses.size {
-    invariant agree(stage, state) and state.has_moved_only(none, old state)
+    invariant agree_on_move(stage, state, none, old state)
     invariant state.finished() == (old state).finished() and state.killed() == (old state).killed()
     invariant identical(state.scene, old state.scene)
 

@@ -1,5 +1,5 @@
 // Plays one schedule to its end, and says how it came out.
-import ./agreement { agree }
+import ./agreement { agree, agree_on_loosening }
 import ./board { Board, Event }
 import ./exercise { Exercise }
 import ./judge
@@ -174,7 +174,7 @@ pub fn play(edit stage: any Stage, exercise: Exercise, plan: Plan) -> Run {
 // A copy that has ended at its checkpoint isn't there any more, and may have let another in.
 fn notice_dropouts(edit stage: any Stage, edit state: Board) {
   proved require agree(stage, state)
-  claim if succeeds { agree(stage, state) and state.has_only_loosened(old state) }
+  claim if succeeds { agree_on_loosening(stage, state, old state) }
 
   for who in 0..state.statuses.size {
     if state.statuses[who].checkpoint() is not none and stage.dropout(who) is not none {

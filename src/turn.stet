@@ -1,5 +1,5 @@
 // Carries out one step: an ordinary turn, a kill, a long wait or a last chance.
-import ./agreement { agree }
+import ./agreement { agree, agree_on_move }
 import ./board { Board }
 import ./exercise { Exercise, Promise }
 import ./judge
@@ -15,9 +15,7 @@ pub fn take_turn(
 ) {
   proved require state.allows(step) and agree(stage, state)
   proved require judge.are_alone(exercise.promises, state.statuses)
-  claim if succeeds {
-    agree(stage, state) and state.has_moved_only(step.who, old state)
-  }
+  claim if succeeds { agree_on_move(stage, state, step.who, old state) }
 
   claim if succeeds {
     state.statuses[step.who] is not :absent
@@ -80,16 +78,12 @@ pub fn take_turn(
 fn give_long_wait(edit stage: any Stage, edit state: Board, who: CopyId, exercise: Exercise) {
   proved require agree(stage, state) and state.long_waits_left > 0
   proved require judge.are_alone(exercise.promises, state.statuses)
-  claim if succeeds { agree(stage, state) and state.has_moved_only(who, old state) }
+  claim if succeeds { agree_on_move(stage, state, who, old state) }
   claim if succeeds { state.statuses[who] is not :absent | :killed }
   claim if succeeds { state.long_waits_left == old state.long_waits_left - 1 }
 
   // No other copy is let past a checkpoint.
-  claim if succeeds {
-    every other: CopyId {
-      other == who or stage.standing(other).follows((old stage).standing(other))
-    }
-  }
+  claim if succeeds { stage.has_let_go_only(who, old stage) }
 
   // A copy that still waits has its last chance to come.
   claim if succeeds and state.statuses[who] is :waiting(_, retry) { retry is :last_chance }
@@ -99,11 +93,9 @@ fn give_long_wait(edit stage: any Stage, edit state: Board, who: CopyId, exercis
   deadline = now + exercise.timeout
   var cutoff = deadline
   loop {
-    invariant agree(stage, state) and state.has_moved_only(who, old state)
+    invariant agree_on_move(stage, state, who, old state)
     invariant judge.are_alone(exercise.promises, state.statuses)
-    invariant every other: CopyId {
-      other == who or stage.standing(other).follows((old stage).standing(other))
-    }
+    invariant stage.has_let_go_only(who, old stage)
 
     event = stage.advance(who, cutoff - now, [])
     if event is :blocked(_) | :silent { stage.freeze(who) }
@@ -125,12 +117,10 @@ fn give_long_wait(edit stage: any Stage, edit state: Board, who: CopyId, exercis
 // Stops the copies that last chances have left running. Each is then owed another.
 fn freeze_waiters(edit stage: any Stage, edit state: Board) {
   proved require agree(stage, state)
-  claim if succeeds {
-    agree(stage, state) and state.has_moved_only(none, old state)
-  }
+  claim if succeeds { agree_on_move(stage, state, none, old state) }
 
   for who in 0..state.statuses.size {
-    invariant agree(stage, state) and state.has_moved_only(none, old state)
+    invariant agree_on_move(stage, state, none, old state)
 
     :waiting(:lock(_) | :silent, retry) = state.statuses[who] else continue
     stage.freeze(who)
@@ -148,13 +138,13 @@ fn give_last_chance(
   timeout: Duration,
 ) {
   proved require agree(stage, state)
-  claim if succeeds { agree(stage, state) and state.has_moved_only(who, old state) }
+  claim if succeeds { agree_on_move(stage, state, who, old state) }
   claim if succeeds { state.statuses[who] is not :absent | :killed }
 
   length = state.last_chance_length(who, timeout)
   deadline = Clock.monotonic() + length
   loop {
-    invariant agree(stage, state) and state.has_moved_only(who, old state)
+    invariant agree_on_move(stage, state, who, old state)
 
     event = stage.advance(who, length, [])
     state.record(who, event, stage.look())
