@@ -104,67 +104,61 @@ pub fn play(edit stage: any Stage, exercise: Exercise, plan: Plan) -> Run {
   opening = stage.look()
   var state = Board(exercise, plan.cast, opening), turns = List<Turn>(), position = 0
   var outcome: Outcome = :out_of_turns
-  loop {
-    invariant agree(stage, state)
-    invariant state.give_up_code == exercise.give_up_code
-    invariant state.statuses.size == exercise.copies
-    invariant identical(state.scene, scene_after(opening, turns))
-    invariant state.finished() == finishes_in(turns)
-    invariant state.killed() == victims_in(turns)
-    invariant kills_in(turns) + state.kills_left == exercise.max_kills
-    invariant long_waits_in(turns) + state.long_waits_left == exercise.max_long_waits
-    invariant every who, status in state.statuses {
-      if status is :absent { not plan.cast.has(who) }
-    }
 
-    invariant every who, status in state.statuses {
-      if status is :killed { is_killed_in(turns, who) }
-    }
-
-    if judge.after_turn(exercise.promises, state.statuses) is some(:not_alone(_)) {
-      notice_dropouts(edit stage, edit state) catch e {
-        stage.abandon()
-        fail e
+  {
+    loop {
+      invariant agree(stage, state)
+      invariant state.give_up_code == exercise.give_up_code
+      invariant state.statuses.size == exercise.copies
+      invariant identical(state.scene, scene_after(opening, turns))
+      invariant state.finished() == finishes_in(turns)
+      invariant state.killed() == victims_in(turns)
+      invariant kills_in(turns) + state.kills_left == exercise.max_kills
+      invariant long_waits_in(turns) + state.long_waits_left == exercise.max_long_waits
+      invariant every who, status in state.statuses {
+        if status is :absent { not plan.cast.has(who) }
       }
-    }
 
-    if judge.after_turn(exercise.promises, state.statuses) is some(failure) {
-      outcome = :broken(failure)
-      break
-    }
-
-    if state.choices().is_empty() {
-      confirm_standstill(edit stage, edit state, timeout) catch e {
-        stage.abandon()
-        fail e
+      invariant every who, status in state.statuses {
+        if status is :killed { is_killed_in(turns, who) }
       }
+
+      if judge.after_turn(exercise.promises, state.statuses) is some(:not_alone(_)) {
+        notice_dropouts(edit stage, edit state)
+      }
+
+      if judge.after_turn(exercise.promises, state.statuses) is some(failure) {
+        outcome = :broken(failure)
+        break
+      }
+
+      if state.choices().is_empty() { confirm_standstill(edit stage, edit state, timeout) }
+
+      prove judge.are_alone(exercise.promises, state.statuses)
+      choices = state.choices()
+      if choices.is_empty() {
+        outcome = final_outcome(stage, exercise.promises, state)
+        break
+      }
+
+      if turns.size == max_turns { break }
+      while plan.steps.get(position) is some(planned) and not choices.has(planned) { position += 1 }
+      step = plan.steps.get(position) else choices[0]
+      position += 1
+
+      take_turn(edit stage, edit state, step, exercise, timeout)
+      turns.push(Turn {
+        step,
+        choices,
+        status: state.statuses[step.who],
+        scene: state.scene,
+        are_all_waiting: state.are_all_waiting(),
+      })
     }
-
-    prove judge.are_alone(exercise.promises, state.statuses)
-    choices = state.choices()
-    if choices.is_empty() {
-      outcome = final_outcome(stage, exercise.promises, state)
-      break
-    }
-
-    if turns.size == max_turns { break }
-    while plan.steps.get(position) is some(planned) and not choices.has(planned) { position += 1 }
-    step = plan.steps.get(position) else choices[0]
-    position += 1
-
+  } catch e {
     // A long run's scenes can take seconds to free, and no copy may run on meanwhile.
-    take_turn(edit stage, edit state, step, exercise, timeout) catch e {
-      stage.abandon()
-      fail e
-    }
-
-    turns.push(Turn {
-      step,
-      choices,
-      status: state.statuses[step.who],
-      scene: state.scene,
-      are_all_waiting: state.are_all_waiting(),
-    })
+    stage.abandon()
+    fail e
   }
 
   last_output = if turns.last() is some(turn) { stage.output(turn.step.who) } else { "" }
