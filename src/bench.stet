@@ -3,7 +3,6 @@ import exec
 import file_details
 import io
 import tasks
-import ./board { Event }
 import ./exercise { Exercise }
 import ./judge { Tally }
 import ./process { Running }
@@ -11,6 +10,7 @@ import ./run { Plan, Run }
 import ./scene { Lock, Scene }
 import ./schedule { CopyId }
 import ./stage { Stage, Standing }
+import ./status { Event }
 import ./survey
 import ./trial
 import ./trials { OutOfTime, Trials }

@@ -8,6 +8,7 @@
 import ./exercise { Exercise }
 import ./scene { Part, Scene }
 import ./schedule { CopyId, Step }
+import ./status { Event, Retry, Status }
 
 // After this many turns in a row, the next copy is preferred. Otherwise a retry loop that keeps
 // changing a file would keep the lock's holder paused forever.
@@ -15,64 +16,6 @@ const max_streak = 20
 
 // A longer loop is always taken for a wait, since each lap of it would cost every copy a turn.
 const max_known_laps = 20
-
-// What a copy did with its turn.
-pub type Event =
-  | checkpoint(Text)
-  | blocked(inode: Int)
-  | silent
-  | exited(code: Int)
-  | signaled(number: Int)
-
-pub type Wait =
-  | lock(inode: Int)            // It's asleep in flock or fcntl.
-  | circling(checkpoint: Text)  // It came back to a checkpoint with nothing changed.
-  | silent                      // It reached no checkpoint in time.
-
-pub type Retry = due | last_chance | spent
-
-pub type Status =
-  | absent  // A shortened schedule does without this copy.
-  | unstarted
-  | paused(checkpoint: Text)
-  | waiting(Wait, Retry)
-  | finished
-  | gave_up
-  | killed
-  | exited(code: Int)
-  | signaled(number: Int)
-
-// The checkpoint at which the copy is waiting for permission.
-pub fn Status.checkpoint(self) -> Str? {
-  claim if self is :paused(name) | :waiting(:circling(name), _) {
-    result == name
-  } else {
-    result is none
-  }
-
-  match self {
-    :paused(name) | :waiting(:circling(name), _) => name
-    else => none
-  }
-}
-
-// Whether a status says what the copy did.
-pub spec fn Status.tells(self, event: Event, give_up_code: u8?) -> Bool {
-  match event {
-    :checkpoint(name) => self is :paused(at) | :waiting(:circling(at), _) and at == name
-    :blocked(inode) => self is :waiting(:lock(wanted), _) and wanted == inode
-    :silent => self is :waiting(:silent, _)
-    :exited(0) => self is :finished
-    :exited(code) => self == :exited(code)
-      or (self is :gave_up and give_up_code is some(allowed) and allowed == code)
-    :signaled(number) => self == :signaled(number)
-  }
-}
-
-// Where a copy stands, apart from when it's next tried.
-pub spec fn Status.place(self) -> Status {
-  if self is :waiting(wait, _) { :waiting(wait, :due) } else { self }
-}
 
 type Statuses = List<Status> where it.size <= 26
 data Visit { who: CopyId, checkpoint: Text, scene: Scene }
@@ -150,8 +93,8 @@ pub fn Board.new(exercise: Exercise, cast: [CopyId], take scene: Scene) -> Board
 
 // Only the copies with the highest priority may go, and never one with 0. A copy that's asleep on a
 // lock has its last chance after the others, since one of them may be the lock's slow holder.
-fn Status.priority(self) -> Int {
-  match self {
+fn priority(status: Status) -> Int {
+  match status {
     :unstarted | :paused(_) | :waiting(_, :due) => 3
     :waiting(:circling(_) | :silent, :last_chance) => 2
     :waiting(:lock(_), :last_chance) => 1
@@ -179,7 +122,7 @@ pub fn Board.allows(self, step: Step) -> Bool {
 
   own = @statuses.get(step.who) else return false
   match step.action {
-    :go => own.priority() > 0 and @statuses.all(status => status.priority() <= own.priority())
+    :go => priority(own) > 0 and @statuses.all(status => priority(status) <= priority(own))
     :kill => own is :paused(_) | :waiting(:circling(_), :due | :last_chance) and @kills_left > 0
     :long_wait => own is :waiting(_, :last_chance | :spent)
       and @long_waits_left > 0
@@ -215,7 +158,7 @@ pub fn Board.choices(self) -> List<Step> {
     }
   }
 
-  prove if @statuses.any(status => status.priority() > 0) {
+  prove if @statuses.any(status => priority(status) > 0) {
     any who in 0..@statuses.size { @allows(Step { who }) }
   }
 

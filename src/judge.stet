@@ -1,7 +1,7 @@
 // Decides whether something has gone wrong.
-import ./board { Status }
 import ./exercise { Positive, Promise }
 import ./scene { Scene }
+import ./status { Status }
 
 pub type Failure =
   | exited(code: Int)

@@ -3,10 +3,10 @@ import exec
 import net
 import tasks
 import unix
-import ./board { Event }
 import ./procfs
 import ./schedule { CopyId, letter }
 import ./stage { Standing }
+import ./status { Event }
 import ./trouble { Trouble, interrupted }
 
 // A copy announces on this descriptor, and reads its permission from the next. A plain shell can

@@ -1,8 +1,8 @@
 // The plan for a run, and the record of what happened in it.
-import ./board { Status }
 import ./judge { Failure }
 import ./scene { Scene }
 import ./schedule { CopyId, Step }
+import ./status { Status }
 
 // A run takes those of `steps` that are possible, and after them the usual choice at each turn.
 pub data Plan {

@@ -1,9 +1,9 @@
 // What a schedule is played on. bench.stet has the real stage, and toy.tests a fake one.
 import io
-import ./board { Event }
 import ./judge { Tally }
 import ./scene { Scene }
 import ./schedule { CopyId }
+import ./status { Event }
 import ./trouble { Trouble }
 
 // What a stage itself knows of a copy. The claims compare the board with this.

@@ -2,10 +2,10 @@
 import printf
 import unicode
 import unix
-import ./board { Status }
 import ./run { Run, Turn }
 import ./scene { Contents, Lock, Scene }
 import ./schedule { CopyId, letter }
+import ./status { Status }
 
 // A cell is cut to about this many columns. The listing below the table shows more.
 const cell_width = 40

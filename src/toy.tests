@@ -1,12 +1,12 @@
 // A toy machine, whose copies run a list of operations on a counter and two kinds of lock.
 import tasks
-import ./board { Event }
 import ./exercise { Exercise }
 import ./judge { Tally }
 import ./run { Plan, Run }
 import ./scene { Lock, Scene }
 import ./schedule { CopyId }
 import ./stage { Stage, Standing }
+import ./status { Event }
 import ./trial
 import ./trials { Trials }
 

@@ -1,6 +1,6 @@
 // Plays one schedule to its end, and says how it came out.
 import ./agreement { agree, agree_on_loosening }
-import ./board { Board, Event }
+import ./board { Board }
 import ./exercise { Exercise }
 import ./judge
 import ./outcome { final_outcome, is_met }
@@ -9,6 +9,7 @@ import ./scene { Scene }
 import ./schedule { CopyId }
 import ./stage { Stage }
 import ./standstill { confirm_standstill, notice_late_movers }
+import ./status { Event }
 import ./turn { take_turn }
 
 // The most turns in a brief run.

@@ -1,5 +1,5 @@
-import ./board { Status }
 import ./schedule { Step }
+import ./status { Status }
 import ./toy { LockId, NoteStyle, Op, Toy, counting, increment }
 
 const with_kills = Exercise { ..counting, max_kills: 1 }
