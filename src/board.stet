@@ -6,7 +6,8 @@
 // is held at a checkpoint, they're all set loose together. While another copy is paused, a waiting
 // one may be given a long wait, which is an ordinary turn as far as the others are concerned.
 import ./exercise { Exercise }
-import ./scene { Part, Scene }
+import ./notes { Notes }
+import ./scene { Scene }
 import ./schedule { CopyId, Step }
 import ./status { Event, Retry, Status }
 
@@ -26,14 +27,13 @@ pub type Board {
   pub readonly kills_left: Size,
   pub readonly long_waits_left: Size,
   pub readonly give_up_code: u8?,
+  pub readonly notes: Notes = Notes(),
   // Where each copy has been since another last changed anything.
   visits: List<Visit> = [],
   arrivals: Map<(CopyId, Text), Int> = Map(),
   // How often a copy may arrive at a checkpoint without waiting, as its loop was seen to end.
   known_laps: Map<Text, Int> = Map(),
   long_waits_had: Map<CopyId, Int> = Map(),
-  // The files that were made in a turn that left its copy silent, or asleep on a lock.
-  notes: Set<Text> = Set(),
   latest: CopyId = 0,
   streak: Size = 0,
 }
@@ -191,14 +191,6 @@ pub fn Board.retry_checkpoints(self) -> Set<(CopyId, Text)> {
   found
 }
 
-// How `scene` differs from the one on record, apart from what copies that get nowhere may do: make
-// files, write them, and remove their old notes.
-pub fn Board.changes_besides_notes(self, scene: Scene) -> Set<Part> {
-  var changes = scene.differences(@scene)
-  changes.retain(part => part is not :file(name) or not (scene.files.has(name) or @notes.has(name)))
-  changes
-}
-
 // Records that a copy isn't where it was last heard of, though it hasn't had a turn.
 pub fn Board.set_loose(edit self, who: CopyId, retry: Retry) {
   @statuses[who] = :waiting(:silent, retry)
@@ -347,7 +339,7 @@ fn Board.end_turn(
   has_only_noted = @statuses[who] is :waiting(_, _)
     and status is :waiting(:lock(_) | :silent, _)
     and @statuses.all(other => other.checkpoint() is none)
-    and @changes_besides_notes(scene).is_empty()
+    and @notes.other_changes(@scene, scene).is_empty()
 
   // The time that ended this copy's wait has passed for the others too.
   has_gone_on = (is_last_chance or @statuses[who] is :waiting(:silent, _)) and status is :paused(_)
@@ -362,11 +354,7 @@ fn Board.end_turn(
     if is_due or has_gone_on { @set_retry(other, :due) }
   }
 
-  @notes.retain(name => scene.files.has(name))
-  if status is :waiting(:lock(_) | :silent, _) {
-    @notes.extend(scene.files.keys().filter(name => not @scene.files.has(name)))
-  }
-
+  @notes.update(@scene, scene, status)
   @statuses[who] = status
   @scene = scene
 }

@@ -60,7 +60,7 @@ fn run_together(edit stage: any Stage, edit state: Board, timeout: Duration) {
     if now >= deadline {
       seen = stage.look()
       changes = if retries.is_empty() {
-        state.changes_besides_notes(seen)
+        state.notes.other_changes(state.scene, seen)
       } else {
         seen.differences(state.scene)
       }
