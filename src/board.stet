@@ -18,6 +18,9 @@ const max_streak = 20
 // A longer loop is always taken for a wait, since each lap of it would cost every copy a turn.
 const max_known_laps = 20
 
+// A last chance comes once no other copy can move, and a long wait while another is paused.
+pub type TurnKind = ordinary | last_chance | long_wait
+
 type Statuses = List<Status> where it.size <= 26
 data Visit { who: CopyId, checkpoint: Text, scene: Scene }
 
@@ -196,13 +199,13 @@ pub fn Board.set_loose(edit self, who: CopyId, retry: Retry) {
   @statuses[who] = :waiting(:silent, retry)
 }
 
-// Records a turn, or one of the events in a long wait, and the scene that it left.
+// Records a turn, and the scene that it left. A last chance or a long wait may have several events.
 pub fn Board.record(
   edit self,
   who: CopyId,
   event: Event,
   scene: Scene,
-  is_long_wait: Bool = false,
+  kind: TurnKind = :ordinary,
 ) {
   claim @statuses[who].tells(event, @give_up_code) and identical(@scene, scene)
   claim @has_moved_only(who, old self)
@@ -227,7 +230,14 @@ pub fn Board.record(
     @visits.push_unique(Visit { who, checkpoint, scene: @scene })
   }
 
-  status: Status = match event {
+  status = @status_after(who, event, scene)
+  @count_lap(who, status, kind)
+  if kind is not :long_wait { @count_turn(who) }
+  @end_turn(who, status, scene, kind)
+}
+
+fn Board.status_after(self, who: CopyId, event: Event, scene: Scene) -> Status {
+  match event {
     :checkpoint(checkpoint) if @is_circle(who, checkpoint, scene) =>
       :waiting(:circling(checkpoint), :last_chance)
     :checkpoint(checkpoint) => :paused(checkpoint)
@@ -238,25 +248,6 @@ pub fn Board.record(
     :exited(code) => :exited(code)
     :signaled(number) => :signaled(number)
   }
-
-  // The laps of a long wait earn the others nothing, even if a last chance later ends the loop.
-  if event is :checkpoint(checkpoint) and (status is :paused(_) or not is_long_wait) {
-    @arrivals.increment((who, checkpoint))
-  }
-
-  is_last_chance = @statuses[who] is :waiting(_, :last_chance) and not is_long_wait
-  if is_last_chance and @statuses[who] is :waiting(:circling(_), _) and status is :paused(_) {
-    @learn_laps(who)
-  }
-
-  if not is_long_wait { @count_turn(who) }
-  @end_turn(
-    who,
-    status,
-    scene,
-    has_ended: event is :exited(_) | :signaled(_),
-    is_last_chance: is_last_chance,
-  )
 }
 
 // A long wait is one turn, however many events it has.
@@ -277,7 +268,7 @@ pub fn Board.record_kill(edit self, who: CopyId, scene: Scene) {
 
   @kills_left -= 1
   @count_turn(who)
-  @end_turn(who, :killed, scene, has_ended: true, is_last_chance: false)
+  @end_turn(who, :killed, scene, :ordinary)
 }
 
 // The copy had ended by itself. The kill is used up even so.
@@ -301,6 +292,17 @@ pub fn Board.is_circle(self, who: CopyId, checkpoint: Text, scene: Scene) -> Boo
     and @visits.has(Visit { who, checkpoint, scene })
 }
 
+fn Board.count_lap(edit self, who: CopyId, status: Status, kind: TurnKind) {
+  checkpoint = status.checkpoint() else return
+
+  // The laps of a long wait earn the others nothing, even if a last chance later ends the loop.
+  if kind is :long_wait and status is :waiting(_, _) { return }
+
+  @arrivals.increment((who, checkpoint))
+  has_left_loop = @statuses[who] is :waiting(:circling(_), _) and status is :paused(_)
+  if has_left_loop and kind is :last_chance { @learn_laps(who) }
+}
+
 // The copy has left its loop unaided, so the others may go round as often. But after a kill it has
 // probably outwaited a stale lock, and the others would then outwait a live one.
 fn Board.learn_laps(edit self, who: CopyId) {
@@ -317,14 +319,9 @@ fn Board.may_give_up(self, who: CopyId, code: Int) -> Bool {
   }
 }
 
-fn Board.end_turn(
-  edit self,
-  who: CopyId,
-  status: Status,
-  scene: Scene,
-  has_ended: Bool,
-  is_last_chance: Bool,
-) {
+fn Board.end_turn(edit self, who: CopyId, status: Status, scene: Scene, kind: TurnKind) {
+  has_ended = status is not :paused(_) | :waiting(_, _)
+
   // An ending is news even if no file changed, as a lock file may name a process that's now gone.
   is_news = has_ended or scene != @scene
   if is_news { @visits.retain(visit => visit.who == who) }
@@ -342,7 +339,8 @@ fn Board.end_turn(
     and @notes.other_changes(@scene, scene).is_empty()
 
   // The time that ended this copy's wait has passed for the others too.
-  has_gone_on = (is_last_chance or @statuses[who] is :waiting(:silent, _)) and status is :paused(_)
+  has_gone_on =
+    (kind is :last_chance or @statuses[who] is :waiting(:silent, _)) and status is :paused(_)
   for other in 0..@statuses.size {
     :waiting(wait, _) = @statuses[other] else continue
     is_due = match wait {

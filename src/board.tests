@@ -101,8 +101,8 @@ test "a loop that one copy has left isn't a wait for the next, unless there was 
   var board = Board(Exercise { copies: 3, max_kills: 1 }, [0, 1, 2], empty)
   board.record(2, :checkpoint("lap"), empty)
   if is_killed { board.record_kill(2, empty) } else { board.record(2, :exited(0), empty) }
-  for who in [0, 0, 1, 1, 0] { board.record(who, :checkpoint("lap"), empty) }
-  board.record(0, :checkpoint("out"), empty)
+  for who in [0, 0, 1, 1] { board.record(who, :checkpoint("lap"), empty) }
+  for name in ["lap", "out"] { board.record(0, :checkpoint(name), empty, :last_chance) }
   expect board.statuses[1] == :waiting(:circling("lap"), :due)
   board.record(1, :checkpoint("lap"), empty)
   expect (board.statuses[1] is :waiting(_, _)) == is_killed
@@ -116,7 +116,7 @@ fn with_long_waits() -> Board {
 
 fn Board.wait_long(edit self, who: CopyId, events: [Event]) {
   @begin_long_wait(who)
-  for event in events { @record(who, event, empty, is_long_wait: true) }
+  for event in events { @record(who, event, empty, :long_wait) }
 }
 
 test "long waits come after the kills, and run out" {
@@ -152,12 +152,11 @@ test "going on in a long wait wakes the others only if it would in an ordinary t
 }
 
 test "the laps of a long wait earn the others none, whenever the loop ends" {
-  ends_in_last_chance = each(true, false)
   var board = with_long_waits()
   board.record(0, :checkpoint("read"), empty)
   for who in [1, 1, 2, 2] { board.record(who, :checkpoint("lap"), empty) }
   board.wait_long(1, List.filled(5, Event.checkpoint("lap")))
-  board.record(1, :checkpoint("out"), empty, is_long_wait: not ends_in_last_chance)
+  board.record(1, :checkpoint("out"), empty, each(TurnKind.last_chance, TurnKind.long_wait))
   board.record(2, :checkpoint("lap"), empty)
   expect board.statuses[2] is :waiting(_, _)
 }

@@ -99,7 +99,7 @@ fn give_long_wait(edit stage: any Stage, edit state: Board, who: CopyId, exercis
 
     event = stage.advance(who, cutoff - now, [])
     if event is :blocked(_) | :silent { stage.freeze(who) }
-    state.record(who, event, stage.look(), is_long_wait: true)
+    state.record(who, event, stage.look(), :long_wait)
     :waiting(:circling(checkpoint), _) = state.statuses[who] else return
     if judge.after_turn(exercise.promises, state.statuses) is not none { return }
 
@@ -147,7 +147,7 @@ fn give_last_chance(
     invariant agree_on_move(stage, state, who, old state)
 
     event = stage.advance(who, length, [])
-    state.record(who, event, stage.look())
+    state.record(who, event, stage.look(), :last_chance)
     if state.statuses[who] is not :waiting(:circling(_), _) or Clock.monotonic() >= deadline {
       break
     }
