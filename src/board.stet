@@ -9,7 +9,7 @@ import ./exercise { Exercise }
 import ./notes { Notes }
 import ./scene { Scene }
 import ./schedule { CopyId, Step }
-import ./status { Event, Retry, Status }
+import ./status { Event, Retry, Status, Wait }
 
 // After this many turns in a row, the next copy is preferred. Otherwise a retry loop that keeps
 // changing a file would keep the lock's holder paused forever.
@@ -320,41 +320,56 @@ fn Board.may_give_up(self, who: CopyId, code: Int) -> Bool {
 }
 
 fn Board.end_turn(edit self, who: CopyId, status: Status, scene: Scene, kind: TurnKind) {
-  has_ended = status is not :paused(_) | :waiting(_, _)
-
-  // An ending is news even if no file changed, as a lock file may name a process that's now gone.
-  is_news = has_ended or scene != @scene
-  if is_news { @visits.retain(visit => visit.who == who) }
-
-  // A silent loop that writes to a log mustn't be woken forever by copies that get nowhere.
-  is_still_waiting = @statuses[who] is :waiting(was, _)
-    and was is not :circling(_)
-    and status is :waiting(now, _)
-    and now == was
-
-  // Nor by notes, though the copy that wrote them now waits in another way.
-  has_only_noted = @statuses[who] is :waiting(_, _)
-    and status is :waiting(:lock(_) | :silent, _)
-    and @statuses.all(other => other.checkpoint() is none)
-    and @notes.other_changes(@scene, scene).is_empty()
-
-  // The time that ended this copy's wait has passed for the others too.
-  has_gone_on =
-    (kind is :last_chance or @statuses[who] is :waiting(:silent, _)) and status is :paused(_)
+  news = @news_of(who, status, scene, kind)
   for other in 0..@statuses.size {
     :waiting(wait, _) = @statuses[other] else continue
-    is_due = match wait {
-      :lock(inode) => has_ended or scene.locks_on(inode) != @scene.locks_on(inode)
-      :circling(_) => is_news
-      :silent => is_news and not is_still_waiting and not has_only_noted
-    }
-
-    if is_due or has_gone_on { @set_retry(other, :due) }
+    has_lock_changed = wait is :lock(inode) and scene.locks_on(inode) != @scene.locks_on(inode)
+    if is_tried_again(news, wait, has_lock_changed) { @set_retry(other, :due) }
   }
 
+  if news is :ending or scene != @scene { @visits.retain(visit => visit.who == who) }
   @notes.update(@scene, scene, status)
   @statuses[who] = status
   @scene = scene
+}
+
+// What a turn means to the copies that are waiting.
+type News =
+  | ending       // That's news by itself, as a lock file may name a process that's now gone.
+  | time_passed  // The copy went on unaided, and the time that it needed has passed for the others.
+  | change       // A file or a lock has changed.
+  | idle_change  // The same, but the copy that changed it got nowhere.
+  | nothing
+
+// Which waiting copies are tried again. An idle change is left out for a silent one, or loops that
+// write to a log would wake each other forever.
+table is_tried_again(news: News, wait: Wait, has_its_lock_changed: Bool) -> Bool {
+  :ending or :time_passed | _            | _    => true
+  :change or :idle_change | :lock(_)     | true => true
+  :change or :idle_change | :circling(_) | _    => true
+  :change                 | :silent      | _    => true
+  _                       | _            | _    => false
+}
+
+fn Board.news_of(self, who: CopyId, status: Status, scene: Scene, kind: TurnKind) -> News {
+  if status is not :paused(_) | :waiting(_, _) { return :ending }
+
+  was_on_its_own = kind is :last_chance or @statuses[who] is :waiting(:silent, _)
+  if was_on_its_own and status is :paused(_) { return :time_passed }
+  if scene == @scene { return :nothing }
+  if @gets_nowhere(who, status, scene) { :idle_change } else { :change }
+}
+
+// Whether a copy that was silent, or asleep on a lock, still waits in that same way. It may also
+// have turned to another such wait, if it has only written notes and no copy is held at a
+// checkpoint.
+fn Board.gets_nowhere(self, who: CopyId, status: Status, scene: Scene) -> Bool {
+  :waiting(before, _) = @statuses[who] else return false
+  :waiting(after, _) = status else return false
+  if after is :circling(_) { return false }
+  after == before
+    or (@statuses.all(other => other.checkpoint() is none)
+      and @notes.other_changes(@scene, scene).is_empty())
 }
 
 fn Board.count_turn(edit self, who: CopyId) {
