@@ -1,10 +1,13 @@
 // Where each copy stands during one schedule, and which steps may come next.
 //
-// Only one copy runs at a time. One that can't get on is set aside as waiting, and is tried again
-// when what it may be waiting for has changed. Once nobody else can move, it gets a last chance.
-// If it then goes on by itself, the others may too, so they're tried again. If none does, and one
-// is held at a checkpoint, they're all set loose together. While another copy is paused, a waiting
-// one may be given a long wait, which is an ordinary turn as far as the others are concerned.
+// Only one copy runs at a time. One that can't get on is set aside as waiting, and `is_tried_again`
+// says when it has another turn. While another copy is paused, it may be given a long wait, which
+// is an ordinary turn as far as the others are concerned. Once nobody else can move, it gets a last
+// chance.
+//
+// If no copy goes on in its last chance, standstill.stet may still let them all run together. It
+// does so if one is held at a checkpoint while another is left, or if one has since begun or left a
+// wait for a lock, or come back to a checkpoint with nothing changed.
 import ./exercise { Exercise }
 import ./notes { Notes }
 import ./scene { Scene }
@@ -194,10 +197,12 @@ pub fn Board.retry_checkpoints(self) -> Set<(CopyId, Text)> {
   found
 }
 
-// Records that a copy isn't where it was last heard of, though it hasn't had a turn.
-pub fn Board.set_loose(edit self, who: CopyId, retry: Retry) {
-  @statuses[who] = :waiting(:silent, retry)
-}
+// Records that a copy has been let go after its last chance, though it has had no further turn.
+pub fn Board.record_release(edit self, who: CopyId) { @statuses[who] = :waiting(:silent, :spent) }
+
+// Records that a copy has ended at its checkpoint. The ending is told and judged only in a turn of
+// its own, so until then it stands as a silent copy that's due one: off the checkpoint, not ended.
+pub fn Board.record_dropout(edit self, who: CopyId) { @statuses[who] = :waiting(:silent, :due) }
 
 // Records a turn, and the scene that it left. A last chance or a long wait may have several events.
 pub fn Board.record(

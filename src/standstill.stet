@@ -47,7 +47,7 @@ fn run_together(edit stage: any Stage, edit state: Board, timeout: Duration) {
 
     if state.statuses[who] is not :waiting(_, _) { continue }
     stage.release(who)
-    state.set_loose(who, :spent)
+    state.record_release(who)
     length = max(length, state.last_chance_length(who, timeout))
   }
 

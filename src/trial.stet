@@ -173,7 +173,7 @@ fn notice_dropouts(edit stage: any Stage, edit state: Board) {
 
   for who in 0..state.statuses.size {
     if state.statuses[who].checkpoint() is not none and stage.dropout(who) is not none {
-      state.set_loose(who, :due)
+      state.record_dropout(who)
     }
   }
 }
