@@ -25,3 +25,8 @@ pub spec fn agree_on_move(stage: any Stage, state: Board, who: CopyId?, before: 
 pub spec fn agree_on_loosening(stage: any Stage, state: Board, before: Board) -> Bool {
   agree(stage, state) and state.has_only_loosened(before)
 }
+
+// Whether the board has no copy at a checkpoint.
+pub spec fn holds_nobody(state: Board) -> Bool {
+  every status in state.statuses { status is not :paused(_) | :waiting(:circling(_), _) }
+}
