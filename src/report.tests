@@ -14,14 +14,14 @@ test "a search's pass counts the schedules with long waits, if any are allowed" 
     (2, 200, "Long waits were tried in 4 of them."),
   )
   exercise = Exercise { ..counting, max_long_waits: allowed, max_schedules: budget }
-  var machine = ToyTrials { program: [toy.Op.flock(0)] + increment, exercise }
+  var machine = ToyTrials { program: [toy.Op.flock(:fixed(0))] + increment, exercise }
   text = write(with Trials = edit machine { search.explore(exercise) }, exercise)
   expect text.lines()[1] == line
 }
 
 test "a replay's doesn't" {
   exercise = Exercise { ..counting, max_long_waits: 1 }
-  var machine = ToyTrials { program: [toy.Op.flock(0)] + increment, exercise }
+  var machine = ToyTrials { program: [toy.Op.flock(:fixed(0))] + increment, exercise }
   found = with Trials = edit machine { search.replay(exercise, schedule.parse("A B wait-B", 2)) }
   text = write(found, exercise)
   expect text.lines()[1] == "Its steps were: A B wait-B A B B"
@@ -80,7 +80,7 @@ test "even after a warning or a doubt" {
     (ToyTrials { program: [:read, :write] }, 1),
     (
       ToyTrials {
-        program: [:mkdir_noting_retries, :checkpoint("a"), :rmdir],
+        program: [:mkdir(:noted), :checkpoint("a"), :rmdir],
         exercise: Exercise { max_turns: 20, max_kills: 1, promises: [:check("true")] },
       },
       6,

@@ -41,7 +41,7 @@ test "a race is found after a slow start"
 
 // B's lock is news to A, which then goes on in an ordinary turn.
 test "and after slow work under the wrong lock"
-    with Trials = ToyTrials { program: [Op.flock_crossed(0), Op.sleep(3s)] + increment } {
+    with Trials = ToyTrials { program: [Op.flock(:crossed(0)), Op.sleep(3s)] + increment } {
   expect explore(counting).verdict is :failed(_)
 }
 
@@ -70,7 +70,7 @@ test "a pass says so if a copy was set aside though it could have gone on"
 }
 
 test "and if the copy went on without a last chance"
-    with Trials = ToyTrials { program: [Op.flock_crossed(0), Op.sleep(3s)] + atomic_increment } {
+    with Trials = ToyTrials { program: [Op.flock(:crossed(0)), Op.sleep(3s)] + atomic_increment } {
   expect explore(counting).verdict == :passed(:held_back)
 }
 
@@ -91,9 +91,9 @@ test "failing by other steps isn't a repeat"
 
 test "nor is crashing with another code"
     with Trials = ToyTrials {
-      program: [:exit_if(0, 1)],
+      program: [:when(:counter_is(0), :exit(1))],
       odd_runs: [2],
-      odd_program: [:exit_if(0, 2)],
+      odd_program: [:when(:counter_is(0), :exit(2))],
     } {
   expect replay(counting, schedule.parse("A", 2)).verdict == :unsure(:unrepeatable)
 }
@@ -107,7 +107,7 @@ test "a program that strays isn't said to be covered"
   expect explore(counting).verdict == :passed(:strayed)
 }
 
-const locking: List<Op> = [Op.mkdir_noting_retries] + increment + [Op.rmdir]
+const locking: List<Op> = [Op.mkdir(:noted)] + increment + [Op.rmdir]
 const with_a_kill = Exercise { ..counting, max_kills: 1 }
 
 test "after a schedule has run out, each gets 100 turns, until ten have run out" {
@@ -123,7 +123,7 @@ test "after a schedule has run out, each gets 100 turns, until ten have run out"
 
 test "so does each that's tried to shorten a failure"
     with Trials = ToyTrials {
-      program: [Op.mkdir_noting_retries, Op.checkpoint("locked"), Op.rmdir] + increment,
+      program: [Op.mkdir(:noted), Op.checkpoint("locked"), Op.rmdir] + increment,
       exercise: Exercise { ..with_a_kill, copies: 3 },
     } {
   expect explore(Exercise { ..with_a_kill, copies: 3 }).verdict is :failed(_)
@@ -138,7 +138,7 @@ test "running out comes ahead of a failure that doesn't repeat, before it or aft
     program: locking,
     exercise: with_a_kill,
     odd_runs: [odd_run],
-    odd_program: locking + [Op.exit_if(1, 1)],
+    odd_program: locking + [Op.when(:counter_is(1), :exit(1))],
   }
 
   expect (with Trials = edit machine { explore(with_a_kill) }).verdict is :unsure(:out_of_turns(_))
@@ -177,10 +177,10 @@ fn toy_for(case: model.Case, budget: Int) -> ToyTrials {
     :read => Op.read
     :write => :write
     :checkpoint(_) => :checkpoint(model.checkpoint_name(at))
-    :lock(lock) => :flock(lock)
-    :lock_crossed(lock) => :flock_crossed(lock)
+    :lock(lock) => :flock(:fixed(lock))
+    :lock_crossed(lock) => :flock(:crossed(lock))
     :unlock_all => :unlock_all
-    :make_folder => if case.notes_retries { :mkdir_noting_retries } else { :mkdir(true) }
+    :make_folder => :mkdir(if case.notes_retries { :noted } else { :announced })
     :remove_folder => :rmdir
   })
 

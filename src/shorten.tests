@@ -25,20 +25,30 @@ test "a needless copy and needless switches go" {
 }
 
 test "a kill comes as early as it can" {
-  program = [Op.mkdir(false)] + padded + [Op.rmdir]
+  program = [Op.mkdir(:silent)] + padded + [Op.rmdir]
   expect shortened(ToyTrials { program, exercise: three }, "A B A C A kill-A") == "A kill-A B B"
 }
 
 test "a slow copy that the others wait for stays, and a needless one still goes" {
   exercise = Exercise { ..three, timeout: 1m }
-  program: List<Op> = [:checkpoint_of(0, "start"), :sleep_of(0, 1s * each(0, 20, 50)), :follow(0)]
+  program: List<Op> = [
+    :when(:in_copy(0), :checkpoint("start")),
+    :when(:in_copy(0), :sleep(1s * each(0, 20, 50))),
+    :follow(0),
+  ]
   expect shortened(ToyTrials { program: program + [Op.read, Op.write], exercise }, "A B C kill-A")
     == "A kill-A B B B"
 }
 
 // Copy A would crash without B too, but with code 1.
 test "a crash isn't traded for a simpler one with another code" {
-  program: List<Op> = [:exit_if(1, 2), :read, :write, :checkpoint("written"), :exit_if(1, 1)]
+  program: List<Op> = [
+    :when(:counter_is(1), :exit(2)),
+    :read,
+    :write,
+    :checkpoint("written"),
+    :when(:counter_is(1), :exit(1)),
+  ]
   expect shortened(ToyTrials { program }, "A B") == "A B"
 }
 

@@ -18,7 +18,11 @@ test "a lost update" {
 }
 
 test "a wait for a lock, and a kill that frees it" {
-  run = toy.play([Op.flock(0)] + increment, Exercise { ..counting, max_kills: 1 }, "A B kill-A")
+  run = toy.play(
+    [Op.flock(:fixed(0))] + increment,
+    Exercise { ..counting, max_kills: 1 },
+    "A B kill-A",
+  )
   expect tell(run).lines()[3..7].join("\n") == """
     1    | reaches "read" |                            | A locks lock0
     2    |                | waits for lock0, held by A |
@@ -30,7 +34,7 @@ test "a wait for a lock, and a kill that frees it" {
 test "a long wait that gets nowhere, and one that times out" {
   (first, words) = each((Op.read, "still waits"), (Op.lose_patience, `reaches "read"`))
   exercise = Exercise { ..counting, max_long_waits: 1 }
-  run = toy.play([first, Op.flock(0)] + increment, exercise, "A B wait-B")
+  run = toy.play([first, Op.flock(:fixed(0))] + increment, exercise, "A B wait-B")
   expect tell(run).lines()[5] == "3    |                | after a long wait, {words} |"
 }
 

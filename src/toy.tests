@@ -18,33 +18,45 @@ pub type NoteStyle =
   | rotated     // Each note replaces the last, under a new name.
   | flickering  // It's there at every other look.
 
+pub type WhichLock =
+  | fixed(LockId)
+  | crossed(LockId)  // Every other copy has the two locks the other way around.
+
+// What a copy does each time that it finds the lock folder taken.
+pub type Retrying =
+  | silent
+  | announced  // It reaches a checkpoint.
+  | noted      // It adds to a log, and then reaches a checkpoint. It never loses patience.
+
+pub type Condition =
+  | in_copy(CopyId)
+  | counter_is(Int)
+  | folder_taken
+  | folder_free
+  | lock_free(WhichLock)
+
 pub type Op =
   | checkpoint(Text)
-  | checkpoint_of(CopyId, Text)  // The other copies skip it.
   | read
   | write
-  // Every other copy has the two locks the other way around.
-  | flock_crossed(LockId)
-  | flock(LockId)
+  | flock(WhichLock)
   | unlock_all
-  | mkdir(announces_retries: Bool)
-  | mkdir_noting_retries
+  | mkdir(Retrying)
   | rmdir
-  | exit_if(counter: Int, code: Int)
+  | exit(code: Int)
   | sleep(Duration)
-  | sleep_of(CopyId, Duration)  // The other copies skip it.
-  | back_off(Duration)  // Each copy sleeps for a different time, or they'd retry in step forever.
+  | back_off(Duration)   // Each copy sleeps for a different time, or they'd retry in step forever.
   | set_alarm(Duration)  // If it's held once that time is up, it gives up in another's turn.
   | log_forever
-  // It never gets on. Each look finds it waiting for the next of these locks, or just asleep.
+  // It never gets on. Each look finds it waiting for the next of these crossed locks, or just
+  // asleep.
   | waver(List<LockId?>)
   | keep_notes(NoteStyle)  // From here on, it writes a note at each look while it wavers.
   | follow(leader: CopyId)  // The others wait here until the leader has come by.
   | lose_patience  // From here on, a wait for a lock times out, and the copy carries on without it.
-  | go_back_if_locked(ops: Size)
   | go_back(ops: Size)
-  | skip_if_unlocked(ops: Size)  // It looks at the lock folder.
-  | skip_if_free(crossed: LockId, ops: Size)
+  | skip(ops: Size)
+  | when(Condition, Op)
 
 data Process {
   at: Size = 0,
@@ -91,12 +103,31 @@ fn Toy.unlock_all(edit self, who: CopyId) {
   }
 }
 
-fn Toy.wanted(self, who: CopyId) -> LockId? {
-  match try @program.get(@processes[who].at) {
-    :flock(lock) => lock
-    :flock_crossed(lock) => (lock + who) % 2
-    else => none
+fn WhichLock.id(self, who: CopyId) -> LockId {
+  match self {
+    :fixed(lock) => lock
+    :crossed(lock) => (lock + who) % 2
   }
+}
+
+fn Toy.meets(self, who: CopyId, condition: Condition) -> Bool {
+  match condition {
+    :in_copy(only) => who == only
+    :counter_is(number) => @counter == number
+    :folder_taken => @has_lock_folder
+    :folder_free => not @has_lock_folder
+    :lock_free(lock) => @holders[lock.id(who)] is none
+  }
+}
+
+// What the copy does next. That's never a `when`, and it's none at the end of the program.
+fn Toy.next_op(self, who: CopyId) -> Op? {
+  var op = copy try @program.get(@processes[who].at)
+  while op is :when(condition, inner) {
+    op = if @meets(who, condition) { inner } else { :skip(0) }
+  }
+
+  op
 }
 
 fn Toy.sleeps_past(edit self, who: CopyId, length: Duration, deadline: MonotonicTime) -> Bool {
@@ -106,20 +137,16 @@ fn Toy.sleeps_past(edit self, who: CopyId, length: Duration, deadline: Monotonic
 }
 
 fn Toy.run(edit self, who: CopyId, deadline: MonotonicTime) -> Event {
-  while @processes[who].at < @program.size {
-    match @program[@processes[who].at] {
+  while @next_op(who) is some(op) {
+    match op {
       :checkpoint(name) => {
-        @processes[who].at += 1
-        return :checkpoint(name)
-      }
-      :checkpoint_of(only, name) => if who == only {
         @processes[who].at += 1
         return :checkpoint(name)
       }
       :read => @processes[who].value = @counter
       :write => @counter = @processes[who].value + 1
-      :flock(_) | :flock_crossed(_) => {
-        lock = @wanted(who) else panic("it's at a flock")
+      :flock(which) => {
+        lock = which.id(who)
         if @holders[lock] is some(holder) and holder != who {
           times_out = @processes[who].is_impatient and Clock.monotonic() + flock_timeout <= deadline
           if not times_out { return :blocked(lock) }
@@ -128,19 +155,19 @@ fn Toy.run(edit self, who: CopyId, deadline: MonotonicTime) -> Event {
         }
       }
       :unlock_all => @unlock_all(who)
-      :mkdir(announces) if @has_lock_folder => {
-        @processes[who].tries += 1
-        if not @processes[who].is_impatient or @processes[who].tries < max_tries {
-          return if announces { :checkpoint("busy") } else { :silent }
-        }
-      }
-      :mkdir_noting_retries if @has_lock_folder => {
+      :mkdir(:noted) if @has_lock_folder => {
         @log_lines += 1
         return :checkpoint("busy")
       }
-      :mkdir(_) | :mkdir_noting_retries => @has_lock_folder = true
+      :mkdir(retrying) if @has_lock_folder => {
+        @processes[who].tries += 1
+        if not @processes[who].is_impatient or @processes[who].tries < max_tries {
+          return if retrying is :announced { :checkpoint("busy") } else { :silent }
+        }
+      }
+      :mkdir(_) => @has_lock_folder = true
       :rmdir => @has_lock_folder = false
-      :exit_if(counter, code) => if @counter == counter {
+      :exit(code) => {
         @unlock_all(who)
         return :exited(code)
       }
@@ -148,31 +175,22 @@ fn Toy.run(edit self, who: CopyId, deadline: MonotonicTime) -> Event {
         return :checkpoint("following")
       }
       :lose_patience => @processes[who].is_impatient = true
-      :go_back_if_locked(ops) => if @has_lock_folder {
-        @processes[who].at -= ops
-        continue
-      }
       :go_back(ops) => {
         @processes[who].at -= ops
         continue
       }
-      :skip_if_unlocked(ops) => if not @has_lock_folder { @processes[who].at += ops }
-      :skip_if_free(crossed, ops) => if @holders[(crossed + who) % 2] is none {
-        @processes[who].at += ops
-      }
+      :skip(ops) => @processes[who].at += ops
       :set_alarm(length) => @processes[who].alarm = Clock.monotonic() + length
       :log_forever => return :silent
       :keep_notes(style) => @processes[who].note_style = style
       :waver(waits) => {
         @processes[who].looks += 1
         some(lock) = waits[@processes[who].looks % waits.size] else return :silent
-        return :blocked((lock + who) % 2)
+        return :blocked(WhichLock.crossed(lock).id(who))
       }
       :sleep(length) => if @sleeps_past(who, length, deadline) { return :silent }
-      :sleep_of(only, length) => if who == only and @sleeps_past(who, length, deadline) {
-        return :silent
-      }
       :back_off(length) => if @sleeps_past(who, length + tick * who, deadline) { return :silent }
+      :when(_, _) => panic("`next_op` has decided that")
     }
 
     @processes[who].at += 1
@@ -199,7 +217,7 @@ fn Toy.runs_unwatched(self, who: CopyId) -> Bool {
   process = @processes[who]
   process.is_released
     or (process.is_left_running and process.wakes_at is not none)
-    or @program.get(process.at) is some(:waver(_))
+    or @next_op(who) is some(:waver(_))
 }
 
 fn Process.note_numbers(self) -> List<Int> {
@@ -229,9 +247,12 @@ pub Toy is Stage {
     if limit > 0s { _ = tasks.sleep(1s) }
     @processes[who].is_released = false
     @processes[who].is_left_running = event is :blocked(_) | :silent
-    @log_lines += @processes.count(
-      process => process.is_left_running and @program.get(process.at) is some(:log_forever)
-    )
+    for other in 0..@processes.size {
+      if @processes[other].is_left_running and @next_op(other) is some(:log_forever) {
+        @log_lines += 1
+      }
+    }
+
     @processes[who].standing = match event {
       :checkpoint(_) => :held
       :exited(_) | :signaled(_) => :ended(event)
@@ -263,7 +284,7 @@ pub Toy is Stage {
       return event
     }
 
-    if @wanted(who) is some(lock) { :blocked(lock) } else { :silent }
+    if @next_op(who) is some(:flock(lock)) { :blocked(lock.id(who)) } else { :silent }
   }
 
   fn dropout(edit self, who: CopyId) -> Event? {

@@ -1,13 +1,13 @@
 import ./schedule { Step }
 import ./status { Status }
-import ./toy { LockId, NoteStyle, Op, Toy, counting, increment }
+import ./toy { LockId, NoteStyle, Op, Retrying, Toy, counting, increment }
 
 const with_kills = Exercise { ..counting, max_kills: 1 }
 
 const crossing: List<Op> = [
-  :flock_crossed(0),
+  :flock(:crossed(0)),
   :checkpoint("has one"),
-  :flock_crossed(1),
+  :flock(:crossed(1)),
   :read,
   :write,
 ]
@@ -24,21 +24,21 @@ test "steps that aren't possible are passed over" {
 }
 
 test "a kill leaves a lock folder stale" {
-  program = [Op.mkdir(each(true, false))] + increment + [Op.rmdir]
+  program = [Op.mkdir(each(Retrying.announced, Retrying.silent))] + increment + [Op.rmdir]
   expect toy.play(program, with_kills, "A B B A").outcome == :kept
   expect toy.play(program, with_kills, "A kill-A").outcome == :broken(:stuck)
 }
 
 test "promises about the end are checked" {
   leftover = Exercise { copies: 1, promises: [:gone("lock")] }
-  expect toy.play([:mkdir(false)], leftover, "").outcome == :broken(:left_behind("lock"))
+  expect toy.play([:mkdir(:silent)], leftover, "").outcome == :broken(:left_behind("lock"))
   checked = Exercise { promises: [:check("true"), :check("false")] }
   expect toy.play([], checked, "").outcome == :broken(:check_failed("false", "no"))
 }
 
 // Both copies are going in circles, so A passes several checkpoints in one turn while B is inside.
 test "a copy is seen inside even in the middle of its last chance" {
-  lap: List<Op> = [:checkpoint_of(0, "outside"), :checkpoint("inside")]
+  lap: List<Op> = [:when(:in_copy(0), :checkpoint("outside")), :checkpoint("inside")]
   exercise = Exercise { timeout: 1m, promises: [:alone(["inside"])] }
   run = toy.play(lap + lap, exercise, "A A A B B A")
   expect run.outcome == :broken(:not_alone(["inside"]))
@@ -47,10 +47,12 @@ test "a copy is seen inside even in the middle of its last chance" {
 
 const with_long_waits = Exercise { ..counting, max_long_waits: 2, timeout: 1m }
 
-fn each_way_to_wait() -> Op { each(Op.flock(0), Op.mkdir(true), Op.mkdir(false)) }
+fn each_way_to_wait() -> Op {
+  each(Op.flock(:fixed(0)), Op.mkdir(:announced), Op.mkdir(:silent))
+}
 
 test "a long wait lets a copy rob a paused holder, even in a draft" {
-  (lock, timeout) = each((Op.flock(0), 3s), (Op.mkdir(true), 1m))
+  (lock, timeout) = each((Op.flock(:fixed(0)), 3s), (Op.mkdir(:announced), 1m))
   var machine = Toy([Op.lose_patience, lock] + increment)
   plan = Plan {
     cast: [0, 1],
@@ -72,7 +74,7 @@ test "a copy that still waits may have another long wait, and then gets the lock
 }
 
 test "or still has its last chance" {
-  program = [Op.mkdir(false)] + increment
+  program = [Op.mkdir(:silent)] + increment
   run = toy.play(program, Exercise { ..with_long_waits, max_kills: 1 }, "A B wait-B kill-A")
   expect run.outcome == :broken(:stuck) and schedule.format(run.steps()) == "A B wait-B kill-A B B"
 }
@@ -80,7 +82,11 @@ test "or still has its last chance" {
 test "a long wait lasts for the timeout, and no longer" {
   (length, status) =
     each((1m, Status.paused("awake")), (62s, Status.waiting(:silent, :last_chance)))
-  program: List<Op> = [:checkpoint_of(0, "start"), :sleep(length), :checkpoint("awake")]
+  program: List<Op> = [
+    :when(:in_copy(0), :checkpoint("start")),
+    :sleep(length),
+    :checkpoint("awake"),
+  ]
   expect toy.play(program, with_long_waits, "A B wait-B").turns[2].status == status
 }
 
@@ -97,7 +103,12 @@ test "each of a copy's own long waits adds twice the timeout to each of its last
   allowed = 10m + 20m * own
   first = allowed + if is_first_too_long { 1m } else { 0s }
   second = allowed + if is_second_too_long { 1m } else { 0s }
-  program = [Op.mkdir(false), Op.sleep_of(1, first), Op.checkpoint("awake"), Op.sleep_of(1, second)]
+  program = [
+    Op.mkdir(:silent),
+    Op.when(:in_copy(1), :sleep(first)),
+    Op.checkpoint("awake"),
+    Op.when(:in_copy(1), :sleep(second)),
+  ]
     + increment
     + [Op.rmdir]
 
@@ -113,8 +124,8 @@ const three_point_loop: List<Op> = [
   :checkpoint("one"),
   :checkpoint("two"),
   :checkpoint("three"),
-  :go_back_if_locked(3),
-  :mkdir(true),
+  :when(:folder_taken, :go_back(3)),
+  :mkdir(:announced),
   :checkpoint("locked"),
   :rmdir,
 ]
@@ -158,7 +169,7 @@ fn outcome_of(
 test "no schedule fails a program that takes its locks in order" (
   steps: List<(OneOfThree, schedule.Action)>,
 ) {
-  program = [Op.flock(0), Op.checkpoint("one"), Op.flock(1)]
+  program = [Op.flock(:fixed(0)), Op.checkpoint("one"), Op.flock(:fixed(1))]
     + increment
     + [Op.unlock_all, Op.checkpoint("free")]
   expect outcome_of(program, 2, steps) == :kept
@@ -168,13 +179,15 @@ test "no schedule fails a lock folder if nobody is killed" (
   steps: List<(OneOfThree, schedule.Action)>,
   announces_retries: Bool,
 ) {
-  program = [Op.mkdir(announces_retries)] + increment + [Op.rmdir, Op.checkpoint("free")]
+  program = [Op.mkdir(if announces_retries { :announced } else { :silent })]
+    + increment
+    + [Op.rmdir, Op.checkpoint("free")]
   expect outcome_of(program, 0, steps) == :kept
 }
 
 // The toy also checks at each turn that no other copy was left running.
 test "nor if its holder is slow" (steps: List<(OneOfThree, schedule.Action)>) {
-  program = [Op.mkdir(false), Op.sleep(10s)] + increment + [Op.rmdir, Op.checkpoint("free")]
+  program = [Op.mkdir(:silent), Op.sleep(10s)] + increment + [Op.rmdir, Op.checkpoint("free")]
   expect outcome_of(program, 0, steps, timeout: 1m) == :kept
 }
 
@@ -190,10 +203,10 @@ fn retry(lock: Op, checkpoints: Int, way_out: Op, pause: Duration) -> List<Op> {
 }
 
 fn guarded_increment(checkpoints: Int, pause: Duration) -> List<Op> {
-  retry(:flock(0), checkpoints, :skip_if_unlocked(3), pause)
-    + [Op.mkdir(false), Op.unlock_all]
+  retry(:flock(:fixed(0)), checkpoints, :when(:folder_free, :skip(3)), pause)
+    + [Op.mkdir(:silent), Op.unlock_all]
     + increment
-    + [Op.flock(0), Op.rmdir]
+    + [Op.flock(:fixed(0)), Op.rmdir]
 }
 
 test "no schedule fails a program that lets go of one lock while it waits for another" (
@@ -201,8 +214,13 @@ test "no schedule fails a program that lets go of one lock while it waits for an
   checkpoints: CheckpointCount,
   pause: PauseMs,
 ) {
-  crossed = retry(:flock_crossed(0), checkpoints, :skip_if_free(1, 3), 1ms * pause)
-    + [Op.flock_crossed(1)]
+  crossed = retry(
+    :flock(:crossed(0)),
+    checkpoints,
+    :when(:lock_free(:crossed(1)), :skip(3)),
+    1ms * pause,
+  )
+    + [Op.flock(:crossed(1))]
     + increment
   expect outcome_of(crossed, 1, steps) == :kept
   expect outcome_of(guarded_increment(checkpoints, 1ms * pause), 0, steps) == :kept
@@ -241,9 +259,9 @@ test "copies that only sleep and come back to their retries are stuck after one 
       at => [Op.checkpoint("try {at}"), Op.back_off(100ms * sleeps[at])].list(),
     )
     .join([])
-  program = [Op.skip_if_unlocked(lap.size + 1)]
+  program = [Op.when(:folder_free, :skip(lap.size + 1))]
     + lap
-    + [Op.go_back_if_locked(lap.size), Op.mkdir(false)]
+    + [Op.when(:folder_taken, :go_back(lap.size)), Op.mkdir(:silent)]
     + increment
 
   run = play_stale(program, waiters, is_draft)
@@ -274,7 +292,8 @@ test "a copy that gives up at a checkpoint is shown to, and is neither killed no
   steps: List<(OneOfThree, schedule.Action)>,
   seconds: Seconds,
 ) {
-  var machine = Toy([Op.set_alarm(1s * seconds), Op.checkpoint("start"), Op.flock(0)] + increment)
+  var machine =
+    Toy([Op.set_alarm(1s * seconds), Op.checkpoint("start"), Op.flock(:fixed(0))] + increment)
   plan = Plan { cast: [0, 1, 2], steps: steps.map(((who, action)) => Step { who, action }) }
   exercise = Exercise {
     copies: 3,
@@ -297,9 +316,9 @@ test "copies that hang are called stuck or deadlocked, however the others wait" 
   steps: List<(OneOfThree, schedule.Action)>,
 ) {
   program: List<Op> = hindrances.map(hindrance => match hindrance {
-    :first_lock => Op.flock_crossed(0)
-    :second_lock => :flock_crossed(1)
-    :folder => :mkdir(false)
+    :first_lock => Op.flock(:crossed(0))
+    :second_lock => :flock(:crossed(1))
+    :folder => :mkdir(:silent)
     :slowness => :sleep(2s)
   })
 
@@ -311,13 +330,13 @@ test "copies that get nowhere have one last chance each, however they wait" (
   first: LockId?,
   later: List<LockId?>,
 ) {
-  program: List<Op> = [:flock_crossed(0), :checkpoint("has one"), :waver([first] + later)]
+  program: List<Op> = [:flock(:crossed(0)), :checkpoint("has one"), :waver([first] + later)]
   run = toy.play(program, Exercise { ..counting, max_turns: 10 }, "A B B A")
   expect run.outcome is :broken(:stuck | :deadlocked) and run.turns.size == 6
 }
 
 test "and whatever notes they write" (first: LockId?, later: List<LockId?>, style: NoteStyle) {
-  start: List<Op> = [:flock_crossed(0), :checkpoint("has one")]
+  start: List<Op> = [:flock(:crossed(0)), :checkpoint("has one")]
   wait = Op.waver([first] + later)
   exercise = Exercise { ..counting, max_turns: 10 }
   run = toy.play(start + [Op.keep_notes(style), wait], exercise, "A B B A")
