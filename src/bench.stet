@@ -129,6 +129,10 @@ Bench is Stage {
     @started(who).await_event(limit, contested)
   }
 
+  fn advance_in_company(edit self, who: CopyId, limit: Duration) -> Event {
+    @advance(who, limit, [])
+  }
+
   fn release(edit self, who: CopyId) { @started(who).resume() }
 
   fn await_news(self) {

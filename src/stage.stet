@@ -12,21 +12,28 @@ pub type Standing =
   | ended(Event)
   | loose  // It hasn't started, or it's between checkpoints.
 
+pub spec fn Standing.is_after(self, event: Event) -> Bool {
+  match event {
+    :checkpoint(_) => self is :held
+    :exited(_) | :signaled(_) => self == :ended(event)
+    :blocked(_) | :silent => self is not :held
+  }
+}
+
 // The copies of one run, and the folder that they share.
 pub trait Stage {
   spec standing(self, who: CopyId) -> Standing
 
   // Lets a copy run until it reaches a checkpoint or ends, or for `limit`. It returns early if the
-  // copy blocks on one of the `contested` inodes.
+  // copy blocks on one of the `contested` inodes. No other copy may have been left running.
   advance(edit self, who: CopyId, limit: Duration, contested: [Int]) -> Event
     fails Trouble | io.Error
-    claim if succeeds {
-      match result {
-        :checkpoint(_) => @standing(who) is :held
-        :exited(_) | :signaled(_) => @standing(who) == :ended(result)
-        :blocked(_) | :silent => @standing(who) is not :held
-      }
-    }
+    claim if succeeds { @standing(who).is_after(result) }
+    claim if succeeds { @has_moved_only(who, old self) }
+
+  // The same, during and after the last chances, when others may be running too.
+  advance_in_company(edit self, who: CopyId, limit: Duration) -> Event fails Trouble | io.Error
+    claim if succeeds { @standing(who).is_after(result) }
     claim if succeeds { @has_moved_only(who, old self) }
 
   // Lets a copy run on, and doesn't wait to see what it does.

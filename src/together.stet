@@ -97,9 +97,9 @@ fn pass_retries(
 }
 
 // `peek` leaves an announcement unread, and only a copy whose announcement has been read can be
-// given permission. `advance` reads it, and needs no time for that, as it's there already.
+// given permission. Advancing it reads that, and needs no time, as it's there already.
 fn pass_checkpoint(edit stage: any Stage, who: CopyId) {
-  _ = stage.advance(who, 0s, [])
+  _ = stage.advance_in_company(who, 0s)
   stage.release(who)
 }
 

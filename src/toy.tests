@@ -239,9 +239,11 @@ pub Toy is Stage {
   spec fn standing(self, who: CopyId) -> Standing { @processes[who].standing }
 
   fn advance(edit self, who: CopyId, limit: Duration, _contested: [Int]) -> Event {
-    // Only in a last chance may another copy be running.
-    if limit == counting.patience { expect @has_stopped_all_but(who) }
+    expect @has_stopped_all_but(who)
+    @advance_in_company(who, limit)
+  }
 
+  fn advance_in_company(edit self, who: CopyId, limit: Duration) -> Event {
     @ring_alarms_of_all_but(who)
     event = @processes[who].pending.take() else @run(who, Clock.monotonic() + limit)
     if limit > 0s { _ = tasks.sleep(1s) }

@@ -146,7 +146,7 @@ fn give_last_chance(
   loop {
     invariant agree_on_move(stage, state, who, old state)
 
-    event = stage.advance(who, length, [])
+    event = stage.advance_in_company(who, length)
     state.record(who, event, stage.look(), :last_chance)
     if state.statuses[who] is not :waiting(:circling(_), _) or Clock.monotonic() >= deadline {
       break
