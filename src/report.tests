@@ -1,5 +1,9 @@
-import ./toy { ToyTrials, counting, increment }
+import ./toy { ToyTrials, counting, explored, increment }
 import ./trials { Trials }
+
+fn report_of(machine: ToyTrials, runs_in_time: Int? = none) -> Text {
+  write(explored(machine, runs_in_time), machine.exercise)
+}
 
 test "a pass states its count" (tried: exercise.Positive) {
   text = write(Finding { verdict: :passed(:all), tried }, counting)
@@ -14,8 +18,7 @@ test "a search's pass counts the schedules with long waits, if any are allowed" 
     (2, 200, "Long waits were tried in 4 of them."),
   )
   exercise = Exercise { ..counting, max_long_waits: allowed, max_schedules: budget }
-  var machine = ToyTrials { program: [toy.Op.flock(:fixed(0))] + increment, exercise }
-  text = write(with Trials = edit machine { search.explore(exercise) }, exercise)
+  text = report_of(ToyTrials { program: [toy.Op.flock(:fixed(0))] + increment, exercise })
   expect text.lines()[1] == line
 }
 
@@ -37,23 +40,16 @@ test "a failure has its story, and a way to run it again"
 
 test "the story of an endless run has no column for a copy that never starts" {
   exercise = Exercise { ..counting, copies: 3, max_turns: 3 }
-  var machine = ToyTrials { program: increment, exercise }
-  text = write(with Trials = edit machine { search.explore(exercise) }, exercise)
+  text = report_of(ToyTrials { program: increment, exercise })
   expect text.lines()[4] == "turn | copy A         | copy B         | files"
   expect text.ends_with("--replay \"A A B\"\n")
 }
 
 test "but has one for a copy that moves without being named" {
   exercise = Exercise { max_turns: 3, promises: [:check("true")] }
-  var machine = ToyTrials { program: increment, exercise }
-  text = write(with Trials = edit machine { search.explore(exercise) }, exercise)
+  text = report_of(ToyTrials { program: increment, exercise })
   expect text.contains(`3    |                | reaches "read" |`)
   expect text.ends_with("--replay \"A\"\n")
-}
-
-fn report_after(machine: ToyTrials, runs_in_time: Int?) -> Text {
-  var provider = ToyTrials { ..machine, runs_in_time }
-  write(with Trials = edit provider { search.explore(machine.exercise) }, machine.exercise)
 }
 
 test "a report that's cut short ends by saying so" {
@@ -61,9 +57,9 @@ test "a report that's cut short ends by saying so" {
     (0, "UNSURE: tried 0 schedules.\n"),
     (2, "PASSED: tried 2 schedules, and every promise was kept.\n"),
     (3, "UNSURE: tried 3 schedules.\n"),
-    (4, report_after(ToyTrials { program: increment }, none)),
+    (4, report_of(ToyTrials { program: increment })),
   )
-  expect report_after(ToyTrials { program: increment }, runs)
+  expect report_of(ToyTrials { program: increment }, runs)
     == "{beginning}The time limit was reached.\n"
 }
 
@@ -87,6 +83,5 @@ test "even after a warning or a doubt" {
     ),
   )
   budgeted = ToyTrials { ..machine, exercise: Exercise { ..machine.exercise, max_schedules: runs } }
-  expect report_after(machine, runs)
-    == "{report_after(budgeted, none)}The time limit was reached.\n"
+  expect report_of(machine, runs) == "{report_of(budgeted)}The time limit was reached.\n"
 }

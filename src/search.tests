@@ -1,17 +1,16 @@
 import random
 import /test/model
 import ./judge
-import ./toy { Op, ToyTrials, counting, increment }
+import ./toy { Op, ToyTrials, counting, explored, increment, three_copies, with_a_kill }
 
 const atomic_increment: List<Op> = [:checkpoint("before"), :read, :write]
-const three = Exercise { ..counting, copies: 3 }
 const patient = Exercise { ..counting, timeout: 1m }
 
 // Three copies of two turns each can be interleaved in 6! / (2! 2! 2!) = 90 ways.
 test "every order is tried once"
-    with Trials = ToyTrials { program: atomic_increment, exercise: three } {
+    with Trials = ToyTrials { program: atomic_increment, exercise: three_copies } {
   budget = each(1, 89, 90, 91)
-  found = explore(Exercise { ..three, max_schedules: budget })
+  found = explore(Exercise { ..three_copies, max_schedules: budget })
   expect found.tried == min(budget, 90)
   expect found.verdict == :passed(if budget < 90 { :budget_spent } else { :all })
   expect Set.of(Trials.runs.map(run => schedule.format(run.steps()))).size == found.tried
@@ -19,12 +18,8 @@ test "every order is tried once"
 
 // Each of the 6 orders comes with no kill, with A killed, and with B killed.
 test "every kill is tried"
-    with Trials = ToyTrials {
-      program: atomic_increment,
-      exercise: Exercise { ..counting, max_kills: 1 },
-    } {
-  expect explore(Exercise { ..counting, max_kills: 1 })
-    == Finding { verdict: :passed(:all), tried: 18 }
+    with Trials = ToyTrials { program: atomic_increment, exercise: with_a_kill } {
+  expect explore(with_a_kill) == Finding { verdict: :passed(:all), tried: 18 }
 }
 
 test "a race is found and run again" with Trials = ToyTrials { program: increment } {
@@ -57,7 +52,7 @@ test "a race is found after a loop that changes nothing" {
     exercise: patient,
   }
 
-  found = with Trials = edit machine { explore(patient) }
+  found = machine.explore()
   expect found.verdict is :failed(again) and again.failure is :miscounted(_, _, _)
 }
 
@@ -108,13 +103,12 @@ test "a program that strays isn't said to be covered"
 }
 
 const locking: List<Op> = [Op.mkdir(:noted)] + increment + [Op.rmdir]
-const with_a_kill = Exercise { ..counting, max_kills: 1 }
 
 test "after a schedule has run out, each gets 100 turns, until ten have run out" {
   (turns, later) = each((1000, 100), (101, 100), (99, 99))
   exercise = Exercise { ..with_a_kill, max_turns: turns }
   var machine = ToyTrials { program: locking, exercise }
-  found = with Trials = edit machine { explore(exercise) }
+  found = machine.explore()
   expect found.verdict is :unsure(:out_of_turns(_)) and found.tried == machine.runs.size
   expect machine.runs.filter(run => run.outcome is :out_of_turns).map(run => run.turns.size)
     == [turns] + List.filled(9, later)
@@ -141,7 +135,7 @@ test "running out comes ahead of a failure that doesn't repeat, before it or aft
     odd_program: locking + [Op.when(:counter_is(1), :exit(1))],
   }
 
-  expect (with Trials = edit machine { explore(with_a_kill) }).verdict is :unsure(:out_of_turns(_))
+  expect machine.explore().verdict is :unsure(:out_of_turns(_))
   expect machine.runs[odd_run - 1].outcome is :broken(_)
 }
 
@@ -163,8 +157,8 @@ test "nor does one that skips a promised checkpoint"
 }
 
 test "a replay has only the copies that it names"
-    with Trials = ToyTrials { program: increment, exercise: three } {
-  expect replay(three, schedule.parse("C C A", 3)).verdict is :passed(:replayed(run))
+    with Trials = ToyTrials { program: increment, exercise: three_copies } {
+  expect replay(three_copies, schedule.parse("C C A", 3)).verdict is :passed(:replayed(run))
     and schedule.format(run.steps()) == "C C A A"
 }
 
@@ -212,8 +206,7 @@ test "a drawn program gets the model's verdict, by the model's schedules" (seed:
   var rng = random.new(seed)
   case = model.draw(edit rng)
   var machine = toy_for(case, budget)
-  exercise = copy machine.exercise
-  found = with Trials = edit machine { explore(exercise) }
+  found = machine.explore()
   answer = case.answer(budget)
 
   if found.verdict is :failed(again) {
@@ -250,7 +243,7 @@ test "the search goes on past schedules that run out of turns, as the model's do
   var rng = random.new(seed)
   (case, drawn) = draw_long(edit rng)
   var machine = copy drawn
-  found = with Trials = edit machine { explore(drawn.exercise) }
+  found = machine.explore()
   expected = case.search(drawn.exercise.max_schedules, drawn.exercise.max_turns)
 
   expect found.tried == expected.plans.size
@@ -275,9 +268,8 @@ test "long waits are tried, counted and judged as the model's are" (seed: u32) {
 
   var machine = toy_for(case, 120)
   machine.exercise.timeout = patient.timeout
-  exercise = copy machine.exercise
-  found = with Trials = edit machine { explore(exercise) }
-  expected = case.search(exercise.max_schedules, exercise.max_turns)
+  found = machine.explore()
+  expected = case.search(machine.exercise.max_schedules, machine.exercise.max_turns)
 
   expect machine.plans[..found.tried].map(plan => schedule.format(plan.steps)) == expected.plans
   expect found.with_long_waits == expected.plans.count(plan => plan.contains("wait-"))
@@ -289,16 +281,11 @@ test "long waits are tried, counted and judged as the model's are" (seed: u32) {
   }
 }
 
-fn explored(machine: ToyTrials, runs_in_time: Int?) -> Finding {
-  var provider = ToyTrials { ..machine, runs_in_time }
-  with Trials = edit provider { explore(machine.exercise) }
-}
-
 test "wherever time runs out, the search has found what the model's had by then" (seed: u32) {
   var rng = random.new(seed)
   (case, drawn) = draw_long(edit rng)
   var machine = copy drawn
-  whole = with Trials = edit machine { explore(drawn.exercise) }
+  whole = machine.explore()
   expect explored(drawn, machine.runs.size) == whole and not whole.is_cut_short
 
   for runs in [rng.below(machine.runs.size), min(whole.tried, machine.runs.size - 1)] {
@@ -366,7 +353,7 @@ test "a beginning names each copy that moves, unless a check makes them all run"
 }
 
 test "passing over a copy that never starts needs no step, but a kill does" {
-  short = Exercise { ..three, max_kills: 1, max_turns: 4 }
+  short = Exercise { ..three_copies, max_kills: 1, max_turns: 4 }
   expect beginning_of(ToyTrials { program: increment, exercise: short }, "A A C C") == "A A C"
 
   // B is set aside at its second turn. A is the usual choice then, and the only other is the kill.
@@ -424,8 +411,7 @@ test "a delay neither fails a right program, nor hides a fault without a word" (
 
   at = rng.below(machine.program.size + 1)
   machine.program = machine.program[..at] + delay + machine.program[at..]
-  exercise = copy machine.exercise
-  found = with Trials = edit machine { explore(exercise) }
+  found = machine.explore()
   expect found.verdict is not :unsure(_)
   if not answer.faults.is_empty() {
     expect found.verdict is not :passed(:all)
@@ -442,8 +428,7 @@ test "the failure that's shown doesn't come from leaving a copy out" (seed: u32)
   case = model.draw(edit rng)
   var machine = toy_for(case, 120)
   machine.program.insert(rng.below(machine.program.size + 1), :follow(rng.below(case.copies)))
-  exercise = copy machine.exercise
-  :failed(again) = (with Trials = edit machine { explore(exercise) }).verdict else return
+  :failed(again) = machine.explore().verdict else return
   steps = schedule.format(again.run.steps())
-  expect toy.play(machine.program, exercise, steps).outcome is :broken(_)
+  expect toy.play(machine.program, machine.exercise, steps).outcome is :broken(_)
 }

@@ -1,6 +1,6 @@
-import ./toy { Op, ToyTrials, counting, increment }
+import ./toy { Op, ToyTrials, increment, three_copies }
 
-const three = Exercise { ..counting, copies: 3, max_kills: 1 }
+const three_and_a_kill = Exercise { ..three_copies, max_kills: 1 }
 
 const padded: List<Op> = [
   :checkpoint("start"),
@@ -20,17 +20,20 @@ fn shortened(machine: ToyTrials, steps: Str) -> Text {
 }
 
 test "a needless copy and needless switches go" {
-  expect shortened(ToyTrials { program: padded, exercise: three }, "A B C A B C A B C A B C")
-    == "A A B B B B A A"
+  expect shortened(
+    ToyTrials { program: padded, exercise: three_and_a_kill },
+    "A B C A B C A B C A B C",
+  ) == "A A B B B B A A"
 }
 
 test "a kill comes as early as it can" {
   program = [Op.mkdir(:silent)] + padded + [Op.rmdir]
-  expect shortened(ToyTrials { program, exercise: three }, "A B A C A kill-A") == "A kill-A B B"
+  expect shortened(ToyTrials { program, exercise: three_and_a_kill }, "A B A C A kill-A")
+    == "A kill-A B B"
 }
 
 test "a slow copy that the others wait for stays, and a needless one still goes" {
-  exercise = Exercise { ..three, timeout: 1m }
+  exercise = Exercise { ..three_and_a_kill, timeout: 1m }
   program: List<Op> = [
     :when(:in_copy(0), :checkpoint("start")),
     :when(:in_copy(0), :sleep(1s * each(0, 20, 50))),
@@ -53,14 +56,14 @@ test "a crash isn't traded for a simpler one with another code" {
 }
 
 test "every copy stays if the exercise has a check of its own" {
-  checked = Exercise { ..three, promises: three.promises + [:check("true")] }
+  checked = Exercise { ..three_and_a_kill, promises: three_and_a_kill.promises + [:check("true")] }
   expect shortened(ToyTrials { program: increment, exercise: checked }, "A B C").contains("C")
 }
 
 test "a shorter failure that doesn't repeat gives way to the longer one" {
   machine = ToyTrials {
     program: increment,
-    exercise: three,
+    exercise: three_and_a_kill,
     odd_runs: List.filled_by(200, run => run + 3),
     odd_program: [:read, :write],
   }

@@ -1,5 +1,5 @@
 import ./exercise { Exercise }
-import ./toy { Op, counting, increment }
+import ./toy { Op, counting, increment, with_a_kill }
 
 test "a lost update" {
   expect tell(toy.play(increment, counting, "A B")) == """
@@ -18,11 +18,7 @@ test "a lost update" {
 }
 
 test "a wait for a lock, and a kill that frees it" {
-  run = toy.play(
-    [Op.flock(:fixed(0))] + increment,
-    Exercise { ..counting, max_kills: 1 },
-    "A B kill-A",
-  )
+  run = toy.play([Op.flock(:fixed(0))] + increment, with_a_kill, "A B kill-A")
   expect tell(run).lines()[3..7].join("\n") == """
     1    | reaches "read" |                            | A locks lock0
     2    |                | waits for lock0, held by A |

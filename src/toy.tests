@@ -4,7 +4,8 @@ import ./exercise { Exercise }
 import ./judge { Tally }
 import ./run { Plan, Run }
 import ./scene { Lock, Scene }
-import ./schedule { CopyId }
+import ./schedule { CopyId, Step }
+import ./search { Finding }
 import ./stage { Stage, Standing }
 import ./status { Event }
 import ./trial
@@ -329,13 +330,30 @@ pub Toy is Stage {
 }
 
 pub const counting = Exercise { promises: [:count("counter", 0, 1)] }
+pub const with_a_kill = Exercise { ..counting, max_kills: 1 }
+pub const three_copies = Exercise { ..counting, copies: 3 }
 pub const increment: List<Op> = [:read, :checkpoint("read"), :write]
 
-pub fn play(program: [Op], exercise: Exercise, steps: Str) -> Run {
-  var machine = Toy(program)
-  plan = Plan { cast: exercise.everyone(), steps: schedule.parse(steps, exercise.copies) }
-  trial.play(edit machine, exercise, plan)
+pub fn Toy.play(edit self, exercise: Exercise, steps: Str, is_draft: Bool = false) -> Run {
+  plan = Plan { cast: exercise.everyone(), steps: schedule.parse(steps, exercise.copies), is_draft }
+  trial.play(edit self, exercise, plan)
 }
+
+pub fn play(program: [Op], exercise: Exercise, steps: Str, is_draft: Bool = false) -> Run {
+  var machine = Toy(program)
+  machine.play(exercise, steps, is_draft)
+}
+
+// A test that takes a list of these is given any schedule for three copies.
+pub type OneOfThree = Int where 0 <= it < 3
+pub data DrawnStep { who: OneOfThree, action: schedule.Action }
+
+pub fn spelled(steps: [DrawnStep]) -> Text {
+  schedule.format(steps.map(step => Step { who: step.who, action: step.action }))
+}
+
+// It allows long waits, so that drawn steps of that kind aren't all passed over.
+pub const for_drawn_steps = Exercise { ..three_copies, max_long_waits: 3 }
 
 // The runs whose numbers are in `odd_runs`, counting from 1, use `odd_program` instead. Time is up
 // once `runs_in_time` have been made.
@@ -358,4 +376,16 @@ pub ToyTrials is Trials {
     @runs.push(run)
     :ran(run)
   }
+}
+
+// Searches by this machine's own exercise.
+pub fn ToyTrials.explore(edit self) -> Finding {
+  exercise = copy @exercise
+  with Trials = edit self { search.explore(exercise) }
+}
+
+// What a search finds, if time is up after so many runs.
+pub fn explored(machine: ToyTrials, runs_in_time: Int? = none) -> Finding {
+  var provider = ToyTrials { ..machine, runs_in_time }
+  provider.explore()
 }

@@ -1,8 +1,9 @@
-import ./schedule { Step }
+import ./schedule
 import ./status { Status }
-import ./toy { LockId, NoteStyle, Op, Retrying, Toy, counting, increment }
-
-const with_kills = Exercise { ..counting, max_kills: 1 }
+import ./toy {
+  DrawnStep, LockId, NoteStyle, Op, Retrying, Toy, counting, for_drawn_steps, increment, spelled,
+  with_a_kill,
+}
 
 const crossing: List<Op> = [
   :flock(:crossed(0)),
@@ -25,8 +26,8 @@ test "steps that aren't possible are passed over" {
 
 test "a kill leaves a lock folder stale" {
   program = [Op.mkdir(each(Retrying.announced, Retrying.silent))] + increment + [Op.rmdir]
-  expect toy.play(program, with_kills, "A B B A").outcome == :kept
-  expect toy.play(program, with_kills, "A kill-A").outcome == :broken(:stuck)
+  expect toy.play(program, with_a_kill, "A B B A").outcome == :kept
+  expect toy.play(program, with_a_kill, "A kill-A").outcome == :broken(:stuck)
 }
 
 test "promises about the end are checked" {
@@ -53,14 +54,9 @@ fn each_way_to_wait() -> Op {
 
 test "a long wait lets a copy rob a paused holder, even in a draft" {
   (lock, timeout) = each((Op.flock(:fixed(0)), 3s), (Op.mkdir(:announced), 1m))
-  var machine = Toy([Op.lose_patience, lock] + increment)
-  plan = Plan {
-    cast: [0, 1],
-    steps: schedule.parse("A B B wait-B", 2),
-    is_draft: each(true, false),
-  }
-
-  run = play(edit machine, Exercise { ..with_long_waits, timeout }, plan)
+  exercise = Exercise { ..with_long_waits, timeout }
+  program = [Op.lose_patience, lock] + increment
+  run = toy.play(program, exercise, "A B B wait-B", is_draft: each(true, false))
   expect run.outcome == :broken(:miscounted("counter", 2, 2))
 
   // B carries on, since all its laps were one turn.
@@ -152,43 +148,29 @@ test "a copy is seen inside in the middle of its long wait" {
   expect schedule.format(run.steps()) == "A A A A B B B B A wait-B"
 }
 
-type OneOfThree = Int where 0 <= it < 3
-
-fn outcome_of(
-  program: [Op],
-  max_kills: Size,
-  steps: [(OneOfThree, schedule.Action)],
-  timeout: Duration = counting.timeout,
-) -> Outcome {
-  var machine = Toy(program)
-  plan = Plan { cast: [0, 1, 2], steps: steps.map(((who, action)) => Step { who, action }) }
-  exercise = Exercise { ..counting, copies: 3, max_kills, max_long_waits: 3, timeout }
-  play(edit machine, exercise, plan).outcome
-}
-
-test "no schedule fails a program that takes its locks in order" (
-  steps: List<(OneOfThree, schedule.Action)>,
-) {
+test "no schedule fails a program that takes its locks in order" (steps: List<DrawnStep>) {
   program = [Op.flock(:fixed(0)), Op.checkpoint("one"), Op.flock(:fixed(1))]
     + increment
     + [Op.unlock_all, Op.checkpoint("free")]
-  expect outcome_of(program, 2, steps) == :kept
+  exercise = Exercise { ..for_drawn_steps, max_kills: 2 }
+  expect toy.play(program, exercise, spelled(steps)).outcome == :kept
 }
 
 test "no schedule fails a lock folder if nobody is killed" (
-  steps: List<(OneOfThree, schedule.Action)>,
+  steps: List<DrawnStep>,
   announces_retries: Bool,
 ) {
   program = [Op.mkdir(if announces_retries { :announced } else { :silent })]
     + increment
     + [Op.rmdir, Op.checkpoint("free")]
-  expect outcome_of(program, 0, steps) == :kept
+  expect toy.play(program, for_drawn_steps, spelled(steps)).outcome == :kept
 }
 
 // The toy also checks at each turn that no other copy was left running.
-test "nor if its holder is slow" (steps: List<(OneOfThree, schedule.Action)>) {
+test "nor if its holder is slow" (steps: List<DrawnStep>) {
   program = [Op.mkdir(:silent), Op.sleep(10s)] + increment + [Op.rmdir, Op.checkpoint("free")]
-  expect outcome_of(program, 0, steps, timeout: 1m) == :kept
+  exercise = Exercise { ..for_drawn_steps, timeout: 1m }
+  expect toy.play(program, exercise, spelled(steps)).outcome == :kept
 }
 
 type CheckpointCount = Int where 1 <= it <= 3
@@ -210,41 +192,34 @@ fn guarded_increment(checkpoints: Int, pause: Duration) -> List<Op> {
 }
 
 test "no schedule fails a program that lets go of one lock while it waits for another" (
-  steps: List<(OneOfThree, schedule.Action)>,
+  steps: List<DrawnStep>,
   checkpoints: CheckpointCount,
   pause: PauseMs,
 ) {
-  crossed = retry(
-    :flock(:crossed(0)),
-    checkpoints,
-    :when(:lock_free(:crossed(1)), :skip(3)),
-    1ms * pause,
-  )
+  way_out = Op.when(:lock_free(:crossed(1)), :skip(3))
+  crossed = retry(:flock(:crossed(0)), checkpoints, way_out, 1ms * pause)
     + [Op.flock(:crossed(1))]
     + increment
-  expect outcome_of(crossed, 1, steps) == :kept
-  expect outcome_of(guarded_increment(checkpoints, 1ms * pause), 0, steps) == :kept
+  exercise = Exercise { ..for_drawn_steps, max_kills: 1 }
+  expect toy.play(crossed, exercise, spelled(steps)).outcome == :kept
+
+  guarded = guarded_increment(checkpoints, 1ms * pause)
+  expect toy.play(guarded, for_drawn_steps, spelled(steps)).outcome == :kept
 }
 
 test "but if the other is stale, they're stuck, however often the first changes hands" (
-  steps: List<(OneOfThree, schedule.Action)>,
+  steps: List<DrawnStep>,
   checkpoints: CheckpointCount,
   pause: PauseMs,
 ) {
   // Whoever gets the lock folder never removes it.
   program = guarded_increment(checkpoints, 1ms * pause)
-  expect outcome_of(program[..program.size - 2], 0, steps) == :broken(:stuck)
+  run = toy.play(program[..program.size - 2], for_drawn_steps, spelled(steps))
+  expect run.outcome == :broken(:stuck)
 }
 
 type WaiterCount = Int where 1 <= it <= 6
 type SleepTenths = Int where 1 <= it <= 200
-
-fn play_stale(program: [Op], waiters: Int, is_draft: Bool) -> Run {
-  var machine = Toy(program)
-  exercise = Exercise { ..with_kills, copies: waiters + 1, max_turns: 200 }
-  plan = Plan { cast: exercise.everyone(), steps: schedule.parse("A kill-A", 1), is_draft }
-  play(edit machine, exercise, plan)
-}
 
 // Each lap sleeps after each of its checkpoints. A has the lock before its first.
 test "copies that only sleep and come back to their retries are stuck after one last chance each" (
@@ -264,7 +239,8 @@ test "copies that only sleep and come back to their retries are stuck after one 
     + [Op.when(:folder_taken, :go_back(lap.size)), Op.mkdir(:silent)]
     + increment
 
-  run = play_stale(program, waiters, is_draft)
+  exercise = Exercise { ..with_a_kill, copies: waiters + 1, max_turns: 200 }
+  run = toy.play(program, exercise, "A kill-A", is_draft)
   expect run.outcome == :broken(:stuck)
 
   // A copy goes on only by reaching a checkpoint for the first time.
@@ -289,12 +265,11 @@ test "but one that's back at its checkpoint is let go before the verdict" (
 type Seconds = Int where 0 <= it <= 8
 
 test "a copy that gives up at a checkpoint is shown to, and is neither killed nor still inside" (
-  steps: List<(OneOfThree, schedule.Action)>,
+  steps: List<DrawnStep>,
   seconds: Seconds,
 ) {
   var machine =
     Toy([Op.set_alarm(1s * seconds), Op.checkpoint("start"), Op.flock(:fixed(0))] + increment)
-  plan = Plan { cast: [0, 1, 2], steps: steps.map(((who, action)) => Step { who, action }) }
   exercise = Exercise {
     copies: 3,
     max_kills: 1,
@@ -303,7 +278,7 @@ test "a copy that gives up at a checkpoint is shown to, and is neither killed no
     promises: counting.promises + [:alone(["read"])],
   }
 
-  run = play(edit machine, exercise, plan)
+  run = machine.play(exercise, spelled(steps))
   expect run.outcome == :kept
   expect run.turns.count(turn => turn.status is :gave_up) == machine.alarms_rung
   expect run.turns.count(turn => turn.step.action is :kill) <= 1
@@ -313,17 +288,18 @@ type Hindrance = first_lock | second_lock | folder | slowness
 
 test "copies that hang are called stuck or deadlocked, however the others wait" (
   hindrances: [Hindrance; 3],
-  steps: List<(OneOfThree, schedule.Action)>,
+  steps: List<DrawnStep>,
 ) {
-  program: List<Op> = hindrances.map(hindrance => match hindrance {
+  waits: List<Op> = hindrances.map(hindrance => match hindrance {
     :first_lock => Op.flock(:crossed(0))
     :second_lock => :flock(:crossed(1))
     :folder => :mkdir(:silent)
     :slowness => :sleep(2s)
   })
 
-  expect outcome_of([Op.checkpoint("start")] + program + [Op.log_forever], 1, steps)
-    is :broken(:stuck | :deadlocked)
+  program = [Op.checkpoint("start")] + waits + [Op.log_forever]
+  exercise = Exercise { ..for_drawn_steps, max_kills: 1 }
+  expect toy.play(program, exercise, spelled(steps)).outcome is :broken(:stuck | :deadlocked)
 }
 
 test "copies that get nowhere have one last chance each, however they wait" (
