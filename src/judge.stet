@@ -49,6 +49,13 @@ pub spec fn are_alone(promises: [Promise], statuses: [Status]) -> Bool {
   }
 }
 
+// When a waiting copy is next tried makes no difference to who is alone.
+pub proof fn stay_alone(promises: [Promise], before: [Status], after: [Status]) {
+  require are_alone(promises, before) and after.size == before.size
+  require every who in 0..after.size { after[who].place() == before[who].place() }
+  claim are_alone(promises, after)
+}
+
 // The failures that can show after any turn.
 pub fn after_turn(promises: [Promise], statuses: [Status]) -> Failure? {
   claim (result is none)

@@ -52,6 +52,7 @@ pub fn take_turn(
   }
 
   freeze_waiters(edit stage, edit state)
+  proof judge.stay_alone(exercise.promises, (old state).statuses, state.statuses)
   match step.action {
     :go => {
       contested = state.scene.locks.filter(lock => lock.holder != who).map(lock => lock.inode)
