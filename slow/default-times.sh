@@ -8,7 +8,7 @@ fails_in_time() {
   ! grep -q 'time limit' out || fail "it took too long"
 }
 
-exercise 'copies 3' 'kills 1' 'file counter 0' 'promise count counter'
+counting 'copies 3' 'kills 1'
 for length in 0.4 0.5 3 5; do
   counter sleeping "until mkdir lock; do checkpoint busy; sleep $length; done" 'rmdir lock'
   fails_in_time sleeping
@@ -16,10 +16,10 @@ for length in 0.4 0.5 3 5; do
   says '--replay "A kill-A B B B"'
 done
 
-exercise 'file counter 0' 'promise count counter'
+counting
 for wait in '2 4; do echo retry >> log; sleep 0.5' '2 4; do date +%N > log; sleep 0.5' \
     '2 4; do mktemp -p .; sleep 0.5' '1 4; do echo retry >> log; sleep 1' '1 4; do echo retry >> log'; do
-  crossed noting "until flock -w $wait; done"
+  crossed_wait noting "until flock -w $wait; done"
   fails_in_time noting
   says_standstill
   says '--replay "A B B A A B"'

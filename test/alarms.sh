@@ -3,7 +3,7 @@
 set -e
 . "$(dirname "$0")/helpers.sh"
 
-exercise 'give-up 75' 'patience 5s' 'file counter 0' 'promise count counter'
+counting 'give-up 75' 'patience 5s'
 
 # alarmed NAME CODE: makes a program whose wait for the lock ends with that code.
 alarmed() {

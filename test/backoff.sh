@@ -3,19 +3,15 @@
 set -e
 . "$(dirname "$0")/helpers.sh"
 
-# limits LINE...: writes an exercise about a counter.
-limits() { exercise 'patience 500ms' 'file counter 0' 'promise count counter' "$@"; }
-
-# sleeper NAME SECONDS...: makes a program that sleeps for each in turn, while the lock is taken.
-sleeper() {
+# backing_off NAME SECONDS...: makes a program that sleeps for each in turn, while the lock is taken.
+backing_off() {
   name=$1
   shift
-  counter "$name" "set -- $*"'
-until mkdir lock 2> /dev/null; do checkpoint busy; sleep $1; [ $# = 1 ] || shift; done' 'rm -rf lock'
+  folder_lock "$name" "[ \$# != 0 ] || set -- $*"'; checkpoint busy; sleep $1; [ $# = 1 ] || shift'
 }
 
-limits 'long-waits 1' 'timeout 1s'
-sleeper growing 0 0.1 3.8
+counting 'patience 500ms' 'long-waits 1' 'timeout 1s'
+backing_off growing 0 0.1 3.8
 examine 0 --replay 'A B B wait-B A B B' exercise growing
 diff - out <<'END'
 PASSED: tried 1 schedule, and every promise was kept.
@@ -39,8 +35,8 @@ Files at the end:
   counter: "2"
 END
 
-limits 'long-waits 1' 'timeout 400ms'
-sleeper oversleeping 0 0.1 30
+counting 'patience 500ms' 'long-waits 1' 'timeout 400ms'
+backing_off oversleeping 0 0.1 30
 examine 1 --replay 'A B B wait-B A B B' exercise oversleeping
 diff - out <<'END'
 FAILED: stuck. Every copy that's left was given time to go on, and none did.
@@ -64,6 +60,6 @@ Tried 1 schedule. This one failed again in a fresh folder.
 To run it yourself, add: --replay "A B B wait-B A B B"
 END
 
-limits 'long-waits 2' 'timeout 1s'
-sleeper doubling 0.15 0.3 0.6 1.2 2.4 4.8
+counting 'patience 500ms' 'long-waits 2' 'timeout 1s'
+backing_off doubling 0.15 0.3 0.6 1.2 2.4 4.8
 examine 0 --replay 'A B B wait-B wait-B A' exercise doubling

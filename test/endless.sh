@@ -3,9 +3,6 @@
 set -e
 . "$(dirname "$0")/helpers.sh"
 
-# limits LINE...: writes an exercise about a counter, for two copies and a kill.
-limits() { exercise 'kills 1' 'patience 30s' 'file counter 0' 'promise count counter' "$@"; }
-
 student looks-first <<'END'
 i=0
 while [ -e lock ]; do i=$((i + 1)); echo $EXAMINER_COPY$i > tries; checkpoint busy; done
@@ -18,7 +15,7 @@ rm -rf lock
 END
 
 # The sixth schedule runs out of turns, and a later one loses an update.
-limits
+counting 'kills 1' 'patience 30s'
 examine 1 exercise looks-first
 diff - out <<'END'
 FAILED: counter should hold 2, but is "1".
@@ -42,7 +39,7 @@ To run it yourself, add: --replay "A B B A A B"
 END
 
 # The budget is spent before the lost update is reached.
-limits 'schedules 7'
+counting 'kills 1' 'patience 30s' 'schedules 7'
 examine 3 exercise looks-first
 diff - out <<'END'
 UNSURE: tried 7 schedules.
@@ -74,7 +71,7 @@ echo $((n + 1)) > counter
 rm -rf lock
 END
 
-limits
+counting 'kills 1' 'patience 30s'
 examine 3 exercise atomic
 diff - out <<'END'
 UNSURE: tried 32 schedules.
@@ -103,7 +100,7 @@ for steps in 'A kill-A B' 'A kill-A B B B'; do
   diff replayed out
 done
 
-limits 'turns 3'
+counting 'kills 1' 'patience 30s' 'turns 3'
 examine 3 exercise atomic
 diff - out <<'END'
 UNSURE: tried 1 schedule.

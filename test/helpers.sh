@@ -37,12 +37,20 @@ END
 # exercise LINE...: writes the file `exercise`.
 exercise() { printf '%s\n' "$@" > exercise; }
 
-# crossed NAME WAIT: makes a program whose copies take two locks in opposite orders.
+# counting LINE...: writes an exercise about the counter, with those further lines.
+counting() { exercise 'file counter 0' 'promise count counter' "$@"; }
+
+# folder_lock NAME RETRY: makes a counter whose lock is a folder. It does RETRY whenever that's taken.
+folder_lock() { counter "$1" "until mkdir lock 2> /dev/null; do $2; done" 'rmdir lock'; }
+
+# crossed NAME LOCK: makes a counter in which B's descriptors 3 and 4 are the others' 4 and 3.
 crossed() {
   counter "$1" 'if [ $EXAMINER_COPY = B ]; then exec 3> till 4> ledger; else exec 3> ledger 4> till; fi
-flock 3; checkpoint "has one"
 '"$2" ''
 }
+
+# crossed_wait NAME WAIT: the same, with lock 3 taken before a checkpoint, and WAIT to take lock 4.
+crossed_wait() { crossed "$1" "flock 3; checkpoint 'has one'; $2"; }
 
 says_standstill() { grep -qE '^FAILED: (stuck|deadlock)' out || fail "it's neither stuck nor a deadlock"; }
 

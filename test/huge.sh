@@ -3,7 +3,7 @@
 set -e
 . "$(dirname "$0")/helpers.sh"
 
-exercise 'copies 1' 'patience 30s' 'file counter 0' 'promise count counter'
+counting 'copies 1' 'patience 30s'
 
 # making COMMAND: writes a program that runs the command in its first turn, and then counts.
 making() {

@@ -3,7 +3,7 @@
 set -e
 . "$(dirname "$0")/helpers.sh"
 
-exercise 'copies 1' 'kills 1' 'patience 30s' 'file counter 0' 'promise count counter'
+counting 'copies 1' 'kills 1' 'patience 30s'
 
 # If the helper outlived the copy, it would see its input end, and wipe the counter.
 student piped <<'END'

@@ -3,9 +3,6 @@
 set -e
 . "$(dirname "$0")/helpers.sh"
 
-# limits LINE...: writes an exercise about a counter.
-limits() { exercise 'patience 30s' 'file counter 0' 'promise count counter' "$@"; }
-
 # This is the README's example.
 examine 1 "$examples/slow-holder.exercise" "$examples/takes-over.sh"
 diff - out <<'END'
@@ -29,14 +26,14 @@ Tried 32 schedules. This one failed again in a fresh folder.
 To run it yourself, add: --replay "A B B wait-B B A"
 END
 
-limits 'long-waits 0'
+counting 'patience 30s' 'long-waits 0'
 examine 0 exercise "$examples/takes-over.sh"
 diff - out <<'END'
 PASSED: tried 6 schedules, and every promise was kept.
 The examiner has no others to try.
 END
 
-limits 'long-waits 1' 'schedules 3'
+counting 'patience 30s' 'long-waits 1' 'schedules 3'
 examine 0 exercise "$examples/takes-over.sh"
 diff - out <<'END'
 PASSED: tried 3 schedules, and every promise was kept.
@@ -44,7 +41,7 @@ Long waits were tried in 0 of them.
 There are more, which a larger --schedules would try.
 END
 
-limits 'long-waits 1' 'promise alone read'
+counting 'patience 30s' 'long-waits 1' 'promise alone read'
 counter carries-on 'exec 9> lock; flock -w 0.5 9' ''
 examine 1 exercise carries-on
 diff - out <<'END'
@@ -66,7 +63,7 @@ Tried 5 schedules. This one failed again in a fresh folder.
 To run it yourself, add: --replay "A B wait-B"
 END
 
-limits 'kills 1' 'long-waits 1' 'timeout 300ms'
+counting 'patience 30s' 'kills 1' 'long-waits 1' 'timeout 300ms'
 counter patient 'exec 9> lock; flock 9' ''
 examine 0 exercise patient
 diff - out <<'END'
@@ -75,7 +72,7 @@ Long waits were tried in 6 of them.
 The examiner has no others to try.
 END
 
-limits 'copies 3' 'long-waits 2' 'schedules 60' 'give-up 75'
+counting 'patience 30s' 'copies 3' 'long-waits 2' 'schedules 60' 'give-up 75'
 counter gives-up 'i=0; until mkdir lock; do i=$((i + 1)); [ $i -lt 30 ] || exit 75; checkpoint busy; done' 'rmdir lock'
 examine 0 exercise gives-up
 diff - out <<'END'
@@ -85,7 +82,7 @@ There are more, which a larger --schedules would try.
 END
 
 # The first long wait comes too soon, and the third is one too many.
-limits 'kills 1' 'long-waits 1' 'timeout 300ms'
+counting 'patience 30s' 'kills 1' 'long-waits 1' 'timeout 300ms'
 counter retrying 'until mkdir lock; do checkpoint busy; done' 'rmdir lock'
 examine 1 --replay 'A wait-B B B wait-B wait-B kill-A' exercise retrying
 diff - out <<'END'
@@ -110,7 +107,7 @@ Tried 1 schedule. This one failed again in a fresh folder.
 To run it yourself, add: --replay "A B B wait-B kill-A B B"
 END
 
-limits 'long-waits 1' 'patience 500ms'
+counting 'long-waits 1' 'patience 500ms'
 counter crashing 'i=0; until mkdir lock 2> /dev/null; do i=$((i + 1)); [ $i -lt 15 ] || exit 1; sleep 0.1; done' 'rmdir lock'
 examine 1 --replay 'A B wait-B' exercise crashing
 diff - out <<'END'
@@ -132,7 +129,7 @@ To run it yourself, add: --replay "A B wait-B"
 END
 
 # However a patient copy waits, long waits don't fail it, and each run goes as planned.
-limits 'long-waits 2' 'patience 500ms' 'timeout 500ms'
+counting 'long-waits 2' 'patience 500ms' 'timeout 500ms'
 counter silent 'until mkdir lock; do sleep 0.01; done' 'rmdir lock'
 counter polling 'exec 9> lock; until flock -n 9; do checkpoint busy; sleep 0.03; done' ''
 counter two-stops 'until mkdir lock; do checkpoint busy; sleep 0.01; checkpoint again; done' 'rmdir lock'
@@ -143,17 +140,17 @@ for program in silent polling two-stops; do
 done
 
 # C would write to the log at any moment, if it ran during B's long wait.
-limits 'copies 3' 'long-waits 1' 'patience 500ms' 'timeout 500ms'
+counting 'copies 3' 'long-waits 1' 'patience 500ms' 'timeout 500ms'
 counter logging 'until mkdir lock; do [ $EXAMINER_COPY = B ] || echo >> log; sleep 0.01; done' 'rmdir lock'
 examine 0 --replay 'A C B wait-B' exercise logging
 grep -q '^4 .*after a long wait, still waits *| *|$' out || fail "something changed in a long wait"
 
 # A late lap doesn't get a second timeout, in which B would rob A.
-limits 'long-waits 1' 'patience 500ms' 'timeout 2s'
+counting 'long-waits 1' 'patience 500ms' 'timeout 2s'
 counter slowing 'mkdir lock || for pause in 0 1.5 1.5; do checkpoint busy; sleep $pause; done' 'rm -rf lock'
 examine 0 --replay 'A B B wait-B' exercise slowing
 says 'after a long wait, still waits'
 
-limits 'long-waits -1'
+counting 'patience 30s' 'long-waits -1'
 examine 2 exercise patient
 says 'line 4: expected a number of long waits, 0 or more'

@@ -3,11 +3,8 @@
 set -e
 . "$(dirname "$0")/helpers.sh"
 
-# limits LINE...: writes an exercise in which an endless schedule soon runs out of turns.
-limits() { exercise 'patience 5s' 'turns 10' 'file counter 0' 'promise count counter' "$@"; }
-
-limits 'timeout 800ms'
-crossed rewriting 'i=0
+counting 'patience 5s' 'turns 10' 'timeout 800ms'
+crossed_wait rewriting 'i=0
 until flock -w 0.15 4; do i=$((i + 1)); printf %02000d $$$i 1<> log; sleep 0.05; done'
 examine 1 --replay 'A B B A A B' exercise rewriting
 diff - out <<END
@@ -36,18 +33,18 @@ To run it yourself, add: --replay "A B B A A B"
 END
 
 for note in 'echo retry >> log; sleep 0.1' 'echo retry >> log' 'mktemp -p .; sleep 0.1'; do
-  crossed noting "until flock -w 0.15 4; do $note; done"
+  crossed_wait noting "until flock -w 0.15 4; do $note; done"
   stands_still 'A B B A A B' noting
 done
 
 # A note may replace the last one, or be there only during each wait.
-crossed rotating 'while :; do rm -f $$.*; mktemp -p . $$.XXXXXX; ! flock -w 0.15 4 || break; done'
+crossed_wait rotating 'while :; do rm -f $$.*; mktemp -p . $$.XXXXXX; ! flock -w 0.15 4 || break; done'
 stands_still 'A B B A A B' rotating
-crossed marking 'until touch $$; flock -w 0.1 4; do rm $$; sleep 0.1; done'
+crossed_wait marking 'until touch $$; flock -w 0.1 4; do rm $$; sleep 0.1; done'
 stands_still 'A B B A A B' marking
 
 # A copy that lets go of its lock has gone on, though it makes a note of that.
-crossed backing-off 'if [ $EXAMINER_COPY = B ]; then flock 4
+crossed_wait backing-off 'if [ $EXAMINER_COPY = B ]; then flock 4
 elif ! flock -w 1.2 4; then echo "backs off" >> log; flock -u 3; flock 4; flock 3; fi'
 examine 0 --replay 'A B B A A B' exercise backing-off
 diff - out <<'END'
@@ -85,8 +82,8 @@ END
 
 # A stops waiting during B's last chance, and is then slow. The copies run together, and it has
 # gone on if it removes a file meanwhile, but not if it only makes or writes one.
-limits 'timeout 1s' 'turns 20' 'file claim'
-crossed slow 'if [ $EXAMINER_COPY = B ]; then flock 4
+counting 'patience 5s' 'timeout 1s' 'turns 20' 'file claim'
+crossed_wait slow 'if [ $EXAMINER_COPY = B ]; then flock 4
 elif ! flock -w 1.5 4; then sleep 1; eval "$1"; sleep 2; flock -u 3; flock 4; flock 3; fi'
 examine 0 --replay 'A B B A A B' exercise slow 'rm claim'
 examine 1 --replay 'A B B A A B' exercise slow 'echo soon > claim; mkdir new'

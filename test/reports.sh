@@ -136,7 +136,7 @@ To run it yourself, add: --replay "A B"
 END
 
 # No checkpoints.
-exercise 'patience 5s' 'file counter 0' 'promise count counter'
+counting 'patience 5s'
 student unannounced <<'END'
 read -r n < counter
 echo $((n + 1)) > counter

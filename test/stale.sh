@@ -3,17 +3,9 @@
 set -e
 . "$(dirname "$0")/helpers.sh"
 
-# limits LINE...: writes an exercise in which an endless schedule soon runs out of turns.
-limits() {
-  exercise 'copies 3' 'kills 1' 'patience 5s' 'turns 20' 'file counter 0' 'promise count counter' "$@"
-}
-
-# sleeper NAME RETRY: makes a program that does that whenever the lock is taken.
-sleeper() { counter "$1" "until mkdir lock 2> /dev/null; do $2; done" 'rmdir lock'; }
-
 # These sleeps outlast only the short last chances of the drafts that shorten the story.
-limits 'timeout 300ms' 'turns 1000'
-sleeper napping 'checkpoint busy; sleep 0.045'
+counting 'copies 3' 'kills 1' 'patience 5s' 'timeout 300ms'
+folder_lock napping 'checkpoint busy; sleep 0.045'
 examine 1 --time-limit 60s exercise napping
 diff - out <<'END'
 FAILED: stuck. Every copy that's left was given time to go on, and none did.
@@ -36,8 +28,8 @@ To run it yourself, add: --replay "A kill-A B B B"
 END
 
 # C is back at its checkpoint during B's last chance.
-limits 'timeout 300ms'
-sleeper sleeping 'checkpoint busy; sleep 0.45'
+counting 'copies 3' 'kills 1' 'patience 5s' 'turns 20' 'timeout 300ms'
+folder_lock sleeping 'checkpoint busy; sleep 0.45'
 examine 1 --replay 'A kill-A B B C C C B' exercise sleeping
 diff - out <<'END'
 FAILED: stuck. Every copy that's left was given time to go on, and none did.
@@ -63,8 +55,8 @@ To run it yourself, add: --replay "A kill-A B B C C C B"
 END
 
 # A copy that ends then has gone on.
-limits 'timeout 600ms' 'give-up 75'
-sleeper giving-up 'i=$((i + 1)); [ $i -lt 3 ] || exit 75; checkpoint busy; sleep 0.9'
+counting 'copies 3' 'kills 1' 'patience 5s' 'turns 20' 'timeout 600ms' 'give-up 75'
+folder_lock giving-up 'i=$((i + 1)); [ $i -lt 3 ] || exit 75; checkpoint busy; sleep 0.9'
 examine 0 --replay 'A kill-A B B C C C B' exercise giving-up
 diff - out <<'END'
 PASSED: tried 1 schedule, and every promise was kept.
@@ -93,7 +85,7 @@ END
 sed 's/exit 75/{ checkpoint tired; &; }/' giving-up > tiring
 examine 0 --replay 'A kill-A B B C C C B' --with sh exercise tiring
 says 'reaches "tired"'
-sleeper noting 'i=$((i + 1)); [ $i -lt 3 ] || echo $i >> log; checkpoint busy; sleep 0.9'
-limits 'timeout 600ms' 'turns 10'
+folder_lock noting 'i=$((i + 1)); [ $i -lt 3 ] || echo $i >> log; checkpoint busy; sleep 0.9'
+counting 'copies 3' 'kills 1' 'patience 5s' 'timeout 600ms' 'turns 10'
 examine 3 --replay 'A kill-A B B C C C B' exercise noting
 says 'still going after 10 turns'

@@ -3,9 +3,6 @@
 set -e
 . "$(dirname "$0")/helpers.sh"
 
-# limits LINE...: writes an exercise about a counter.
-limits() { exercise 'patience 60s' 'timeout 60s' 'file counter 0' 'promise count counter' "$@"; }
-
 # ends_early LINE...: the report has these lines, and then the one about the limit.
 ends_early() { printf '%s\n' "$@" 'The time limit was reached.' | diff - out; }
 
@@ -21,29 +18,29 @@ is_unchanged() {
 }
 
 counter patient 'exec 9> lock; flock 9' ''
-limits 'long-waits 1' 'timeout 300ms'
+counting 'patience 60s' 'long-waits 1' 'timeout 300ms'
 is_unchanged 0 exercise patient
 says 'Long waits were tried in 2 of them.'
-limits 'long-waits 1' 'timeout 3s'
+counting 'patience 60s' 'long-waits 1' 'timeout 3s'
 is_unchanged 1 --replay 'A B B wait-B B A' exercise "$examples/takes-over.sh"
-limits 'turns 3'
+counting 'patience 60s' 'timeout 60s' 'turns 3'
 is_unchanged 3 exercise patient
-limits 'timeout 300ms' 'promise check sleep 30'
+counting 'patience 60s' 'timeout 300ms' 'promise check sleep 30'
 is_unchanged 2 exercise patient
 
 # Time is up in a long wait, in a turn, in a check, and before anything has started.
-limits 'kills 1' 'long-waits 1'
+counting 'patience 60s' 'timeout 60s' 'kills 1' 'long-waits 1'
 examine 0 --time-limit 4s exercise patient
 ends_early 'PASSED: tried 9 schedules, and every promise was kept.' 'Long waits were tried in 0 of them.'
 examine 3 --time-limit 1s --replay 'A B wait-B' exercise patient
 ends_early 'UNSURE: tried 0 schedules.'
 
-limits
+counting 'patience 60s' 'timeout 60s'
 counter slow 'exec 9> lock; flock 9' 'sleep 30'
 examine 3 --time-limit 500ms exercise slow
 ends_early 'UNSURE: tried 0 schedules.'
 
-limits 'kills 1' 'promise check [ $KILLED = 0 ] || sleep 30'
+counting 'patience 60s' 'timeout 60s' 'kills 1' 'promise check [ $KILLED = 0 ] || sleep 30'
 examine 0 --time-limit 3s exercise patient
 ends_early 'PASSED: tried 3 schedules, and every promise was kept.'
 
@@ -53,7 +50,7 @@ ends_early 'UNSURE: tried 0 schedules.'
 [ ! -e started ] || fail "a copy was started after the limit"
 
 # This program hangs from a given run on. The third fails, and the fourth repeats it.
-limits
+counting 'patience 60s' 'timeout 60s'
 counter tiring '[ $EXAMINER_COPY != A ] || echo >> "$1"; [ $(wc -l < "$1") -lt $2 ] || sleep 30' ''
 touch repeating shortening replaying whole
 examine 3 --time-limit 3s exercise tiring "$PWD/repeating" 4
@@ -66,7 +63,7 @@ examine 1 --time-limit 3s exercise tiring "$PWD/shortening" 5
 ends_early "$(cat unlimited)"
 
 # Wherever the limit falls, a right program isn't blamed, and only the runs that ended are counted.
-limits 'copies 3' 'kills 1' 'schedules 100000' 'promise check echo >> "$EXERCISE_FOLDER/checked"'
+counting 'patience 60s' 'timeout 60s' 'copies 3' 'kills 1' 'schedules 100000' 'promise check echo >> "$EXERCISE_FOLDER/checked"'
 for limit in $(seq 1 3 200); do
   : > checked
   status=0

@@ -3,25 +3,22 @@
 set -e
 . "$(dirname "$0")/helpers.sh"
 
-# limits LINE...: writes an exercise in which an endless schedule soon runs out of turns.
-limits() { exercise 'patience 5s' 'turns 10' 'file counter 0' 'promise count counter' "$@"; }
-
-limits
-crossed slow 'until flock -w 1 4; do sleep 1; done'
+counting 'patience 5s' 'turns 10'
+crossed_wait slow 'until flock -w 1 4; do sleep 1; done'
 examine 1 --time-limit 200s exercise slow
 says_standstill
 says 'Tried 3 schedules.'
 
 # A wait may be shorter than the timeout or as long, and so may the sleep, if there is one.
-limits 'timeout 600ms'
+counting 'patience 5s' 'turns 10' 'timeout 600ms'
 for times in '0.05 0.05' '0.2 0.2' '0.1 0' '0.6 0.6' '0.1 2'; do
   set -- $times
-  crossed retrying "until flock -w $1 4; do sleep $2; done"
+  crossed_wait retrying "until flock -w $1 4; do sleep $2; done"
   stands_still 'A B B A A B' retrying
 done
 
 # Only the copy that has the last of the last chances retries.
-crossed one-sided 'until flock -w $([ $EXAMINER_COPY = A ] && echo 60 || echo 0.1) 4; do sleep 0.1; done'
+crossed_wait one-sided 'until flock -w $([ $EXAMINER_COPY = A ] && echo 60 || echo 0.1) 4; do sleep 0.1; done'
 stands_still 'A B B A A B' one-sided
 
 # One process tries again and again, with no sleep between.
@@ -38,11 +35,11 @@ chmod +x ticking.py
 stands_still 'A B B A A B' ticking.py
 
 # A copy that settles down to wait is deadlocked, but not one that has stopped waiting.
-limits 'timeout 1s'
-crossed settling 'flock -w 0.05 4 || flock 4'
+counting 'patience 5s' 'turns 10' 'timeout 1s'
+crossed_wait settling 'flock -w 0.05 4 || flock 4'
 stands_still 'A B B A A B' settling
 says 'FAILED: deadlock'
-crossed dozing 'if [ $EXAMINER_COPY = A ]; then flock -w 1.5 4 || sleep 60; else flock 4; fi'
+crossed_wait dozing 'if [ $EXAMINER_COPY = A ]; then flock -w 1.5 4 || sleep 60; else flock 4; fi'
 stands_still 'A B B A A B' dozing
 says 'FAILED: stuck'
 

@@ -90,7 +90,7 @@ examine 1 exercise relay
 says '--replay "A kill-A B B B"'
 
 # The story has the kill even if A's work is slow, so that B seems stuck in a hurried run with A there.
-exercise 'kills 1' 'patience 400ms' 'timeout 700ms' 'file counter 0' 'promise count counter'
+counting 'kills 1' 'patience 400ms' 'timeout 700ms'
 counter slow-relay 'if [ $EXAMINER_COPY = A ]; then checkpoint preparing; [ -e started ] && sleep 0.7; : > ready
 else : > started; until [ -e ready ]; do checkpoint waiting; sleep 0.01; done; fi
 exec 9> lock; flock 9' ''

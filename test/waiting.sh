@@ -3,7 +3,7 @@
 set -e
 . "$(dirname "$0")/helpers.sh"
 
-exercise 'patience 200ms' 'timeout 30s' 'schedules 12' 'file counter 0' 'promise count counter'
+counting 'patience 200ms' 'timeout 30s' 'schedules 12'
 counter silent 'until mkdir lock; do sleep 0.01; done' 'rmdir lock'
 counter spinning 'set -C; until true > lock; do :; done; set +C' 'rm lock'
 counter circling 'until checkpoint try; ln -s $$ lock; do checkpoint busy; done' 'rm lock'
@@ -15,7 +15,7 @@ for program in silent spinning circling logging polling slow; do
 done
 
 # A last chance leaves time to break a stale lock.
-exercise 'kills 1' 'timeout 30s' 'file counter 0' 'promise count counter'
+counting 'kills 1' 'timeout 30s'
 counter breaking 'n=0; until mkdir lock; do checkpoint busy; n=$((n + 1)); [ $n -lt 30 ] || rmdir lock; done' 'rmdir lock'
 examine 0 exercise breaking
 
