@@ -1,5 +1,5 @@
 #!/bin/sh
-# Programs that retry forever on a lock that a killed copy left, and note each retry.
+# Schedules that run out of turns, as when a program notes each retry on a lock that a killed copy left.
 set -e
 . "$(dirname "$0")/helpers.sh"
 
@@ -117,3 +117,11 @@ turn | copy A         | copy B         | files
 
 To run it yourself, add: --replay "A A B"
 END
+
+# A copy needs no lock to go on forever.
+exercise 'copies 3' 'patience 30s' 'promise gone lock'
+student endless <<'END'
+while :; do echo more >> log; checkpoint again; done
+END
+examine 3 exercise endless
+says 'still going after 1,000 turns'

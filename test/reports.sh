@@ -135,6 +135,55 @@ Tried 3 schedules. This one failed again in a fresh folder.
 To run it yourself, add: --replay "A B"
 END
 
+# Control characters in a copy's output are replaced.
+exercise 'copies 3' 'patience 30s' 'promise gone lock'
+student crashing <<'END'
+printf 'bad \033[2J luck\n' >&2
+kill -SEGV $$
+END
+examine 1 exercise crashing
+says 'FAILED: copy A dies of SIGSEGV.'
+says 'bad �[2J luck'
+
+# A lock file that's tested and then made, and one that's made in a single step.
+exercise 'patience 30s' 'give-up 75' 'promise alone inside' 'promise gone lock'
+student two-steps <<'END'
+[ ! -e lock ] || exit 75
+checkpoint "saw no lock"
+echo "$EXAMINER_COPY" > lock
+checkpoint inside
+rm lock
+END
+examine 1 exercise two-steps
+says 'two copies are at "inside" at the same time'
+# A comes round to "inside" again during its last chance, while B is held there.
+student laps <<'END'
+for _ in 1 2; do
+  [ "$EXAMINER_COPY" = B ] || checkpoint outside
+  checkpoint inside
+done
+END
+examine 1 --replay "A A A B B A" exercise laps
+says 'two copies are at "inside" at the same time'
+student one-step <<'END'
+(set -C; echo "$EXAMINER_COPY" > lock) || exit 75
+checkpoint inside
+rm lock
+END
+examine 0 exercise one-step
+
+echo 'echo "$FINISHED finished, $KILLED killed"; [ "$KILLED" = 0 ]' > check.sh
+exercise 'patience 30s' 'give-up 75' 'kills 1' 'promise check sh "$EXERCISE_FOLDER/check.sh"'
+examine 1 exercise one-step
+says '0 finished, 1 killed'
+
+# A check that ran and said no is a verdict, even if its code is that of a syntax error.
+for check in false 'exit 2' 'grep -q done no-such-file'; do
+  exercise "promise check $check"
+  examine 1 exercise one-step
+  says "FAILED: this check didn't pass"
+done
+
 # No checkpoints.
 counting 'patience 5s'
 student unannounced <<'END'
