@@ -43,6 +43,13 @@ counting() { exercise 'file counter 0' 'promise count counter' "$@"; }
 # folder_lock NAME RETRY: makes a counter whose lock is a folder. It does RETRY whenever that's taken.
 folder_lock() { counter "$1" "until mkdir lock 2> /dev/null; do $2; done" 'rmdir lock'; }
 
+# guarded NAME: makes a counter whose lock is a file, which it looks for under a flock.
+guarded() {
+  counter "$1" 'exec 9> guard
+while :; do flock 9; checkpoint looking; [ -e lock ] || break; flock -u 9; sleep 0.01; done
+: > lock; flock -u 9' 'flock 9; rm lock; flock -u 9'
+}
+
 # crossed NAME LOCK: makes a counter in which B's descriptors 3 and 4 are the others' 4 and 3.
 crossed() {
   counter "$1" 'if [ $EXAMINER_COPY = B ]; then exec 3> till 4> ledger; else exec 3> ledger 4> till; fi

@@ -1,5 +1,5 @@
 #!/bin/sh
-# The story that's shown, when the short last chances of shortening's drafts could mislead or delay it.
+# The story that's shown, when the short last chances of the drafts that shorten it could mislead.
 set -e
 . "$(dirname "$0")/helpers.sh"
 
@@ -37,3 +37,34 @@ Files at the end:
 Tried 4 schedules. This one failed again in a fresh folder.
 To run it yourself, add: --replay "A kill-A B B B"
 END
+
+# These sleeps outlast only the short last chances of the drafts that shorten the story.
+counting 'copies 3' 'kills 1' 'patience 5s' 'timeout 300ms'
+folder_lock napping 'checkpoint busy; sleep 0.045'
+examine 1 --time-limit 60s exercise napping
+diff - out <<'END'
+FAILED: stuck. Every copy that's left was given time to go on, and none did.
+
+turn | copy A         | copy B                 | files
+-----+----------------+------------------------+---------------
+     |                |                        | counter: "0"
+1    | reaches "read" |                        | lock: a folder
+2    | is KILLED      |                        |
+3    |                | reaches "busy"         |
+4    |                | is back at "busy"      |
+5    |                | never gets past "busy" |
+
+Files at the end:
+  counter: "0"
+  lock: a folder
+
+Tried 6 schedules. This one failed again in a fresh folder.
+To run it yourself, add: --replay "A kill-A B B B"
+END
+
+# These waits for a lock time out and begin again, in drafts and in full runs of the default timeout.
+counting 'patience 5s' 'turns 10'
+crossed_wait slow 'until flock -w 1 4; do sleep 1; done'
+examine 1 --time-limit 200s exercise slow
+says_standstill
+says 'Tried 3 schedules.'

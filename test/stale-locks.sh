@@ -1,33 +1,40 @@
 #!/bin/sh
-# Copies that wait for a killed copy's lock, and sleep through their last chances.
+# Waits for a lock that a killed copy has left behind.
 set -e
 . "$(dirname "$0")/helpers.sh"
 
-# These sleeps outlast only the short last chances of the drafts that shorten the story.
-counting 'copies 3' 'kills 1' 'patience 5s' 'timeout 300ms'
-folder_lock napping 'checkpoint busy; sleep 0.045'
-examine 1 --time-limit 60s exercise napping
-diff - out <<'END'
-FAILED: stuck. Every copy that's left was given time to go on, and none did.
+# A last chance leaves time to break a stale lock.
+counting 'kills 1' 'timeout 30s'
+counter breaking 'n=0; until mkdir lock; do checkpoint busy; n=$((n + 1)); [ $n -lt 30 ] || rmdir lock; done' 'rmdir lock'
+examine 0 exercise breaking
 
-turn | copy A         | copy B                 | files
------+----------------+------------------------+---------------
-     |                |                        | counter: "0"
-1    | reaches "read" |                        | lock: a folder
-2    | is KILLED      |                        |
-3    |                | reaches "busy"         |
-4    |                | is back at "busy"      |
-5    |                | never gets past "busy" |
+# Two copies that have waited for a stale lock can both decide to break it.
+exercise 'copies 3' 'kills 1' 'patience 30s' 'timeout 30s' 'promise alone read'
+counter timed 'end=$(($(date +%s) + 3))
+until mkdir lock; do
+  checkpoint busy
+  sleep 0.01
+  [ "$(date +%s)" -lt $end ] || { checkpoint stale; rmdir lock; }
+done' 'rmdir lock'
+examine 1 --replay "A kill-A C C B B B C B C" exercise timed
+says 'two copies are at "read"'
 
-Files at the end:
-  counter: "0"
-  lock: a folder
+# Copies that get nowhere are stuck, though a guard changes hands or files come and go meanwhile.
+counting 'patience 5s' 'copies 4' 'kills 1' 'timeout 500ms'
+guarded looking
+examine 1 --replay 'A A kill-A B C D' exercise looking
+says 'FAILED: stuck'
+counter linking 'while :; do mine=$(mktemp -p .); ln $mine lock && break; rm $mine; checkpoint busy; done' 'rm lock'
+examine 1 --replay 'A kill-A B C D' exercise linking
+says 'FAILED: stuck'
 
-Tried 6 schedules. This one failed again in a fresh folder.
-To run it yourself, add: --replay "A kill-A B B B"
-END
+# So they are if there's never a moment at which all those files are gone.
+counting 'patience 5s' 'copies 8' 'kills 1' 'timeout 500ms' 'turns 30'
+sed -i 's/rm $mine/sleep 0.05; &/' linking
+examine 1 --replay 'A kill-A B C D E F G H' exercise linking
+says 'FAILED: stuck'
 
-# C is back at its checkpoint during B's last chance.
+# The waiters sleep through their last chances, and C is back at its checkpoint during B's.
 counting 'copies 3' 'kills 1' 'patience 5s' 'turns 20' 'timeout 300ms'
 folder_lock sleeping 'checkpoint busy; sleep 0.45'
 examine 1 --replay 'A kill-A B B C C C B' exercise sleeping
