@@ -97,7 +97,10 @@ pub fn play(edit stage: any Stage, exercise: Exercise, plan: Plan) -> Run {
   }
 
   // No run goes on once two copies are inside together, so that has never happened in a kept one.
-  claim before Board.record(board, _, _, _) { judge.are_alone(exercise.promises, board.statuses) }
+  claim before Board.record(board, _, _, _, _) {
+    judge.are_alone(exercise.promises, board.statuses)
+  }
+
   claim before Board.record_kill(board, _, _) { judge.are_alone(exercise.promises, board.statuses) }
 
   timeout = if plan.is_draft { exercise.timeout / 10 } else { exercise.timeout }
